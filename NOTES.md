@@ -1,0 +1,15 @@
+# Notes
+
+## Open questions about the spec
+- **Does an event at the very time of an outcome precede it?** We say no. Records that only have dates would then lose every same-day event, so `counts_same_time` lets a caller say yes.
+- **What is a repeat?** We take it to be an event of the same kind in the same trail. The caller chooses whether repeats have to be next to each other, and whether the first or the last is kept.
+- **Which events does an outcome use up?** We say all that were eligible for it, even a collapsed repeat or one that earned nothing. Otherwise a duplicate letter would earn credit for the next gift, and the rules in a comparison would see different trails.
+- **May a value be negative?** We say yes. It's an outcome like any other, with a trail of its own, and isn't matched to the gift that it refunds.
+
+## Rules that must always hold
+1. An outcome's credits and its unattributed part add up exactly to its value.
+2. No event earns credit for an earlier outcome, another subject's outcome or one beyond its lookback.
+3. An event that was used up earns nothing further.
+4. No eligible event is left out of a trail, unless it was used up or collapsed as a repeat.
+5. Each credit is less than one unit away from the event's exact share by weight.
+6. A kind's total is what its events earned, so no rule's totals lose or invent any value.
