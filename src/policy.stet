@@ -1,0 +1,49 @@
+// The caller's choices about which events count toward an outcome.
+import ./records { Event, Outcome }
+
+pub data Policy {
+  // How long an event of each kind can earn credit. One that's exactly this old still can.
+  lookbacks: Map<Text, Duration>,
+  // Whether an event at the very time of an outcome precedes it. Set this if times are just dates.
+  counts_same_time: Bool = false,
+}
+
+// Each case holds the kind that's at fault.
+pub type PolicyError = no_lookback(Text) | negative_lookback(Text)
+
+PolicyError is Shown {
+  fn text(self) -> LogLine {
+    match self {
+      :no_lookback(kind) => "the kind {kind} has no lookback"
+      :negative_lookback(kind) => "the lookback of {kind} is negative"
+    }
+  }
+}
+
+// A kind with no lookback is refused, since a misspelled one would silently lose its credit.
+pub fn Policy.check(self, events: [Event]) fails PolicyError {
+  claim succeeds == @covers(events)
+
+  for kind, lookback in @lookbacks {
+    if lookback < 0s { fail :negative_lookback(kind) }
+  }
+
+  for event in events {
+    if not @lookbacks.has(event.kind) { fail :no_lookback(event.kind) }
+  }
+}
+
+// Every event has a lookback, and no lookback is negative.
+pub spec fn Policy.covers(self, events: [Event]) -> Bool {
+  (every event in events { @lookbacks.has(event.kind) })
+    and every _, lookback in @lookbacks { lookback >= 0s }
+}
+
+// The event has the outcome's subject, precedes it, and is within the lookback of its own kind.
+pub spec fn Policy.is_eligible(self, event: Event, outcome: Outcome) -> Bool {
+  age = outcome.time.micros() - event.time.micros()
+  event.subject == outcome.subject
+    and (age > 0 or (age == 0 and @counts_same_time))
+    and @lookbacks.get(event.kind) is some(lookback)
+    and age <= lookback.micros()
+}

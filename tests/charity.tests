@@ -1,0 +1,19 @@
+// Short ways to write a donor's history.
+import attribution { Event, Outcome, Policy }
+
+pub fn day(number: Int) -> Moment { Moment.epoch() + 24h * number }
+
+pub fn letter(on: Int, subject: Str = "Ann") -> Event {
+  Event { subject, kind: "letter", time: day(on) }
+}
+
+pub fn call(on: Int, subject: Str = "Ann") -> Event {
+  Event { subject, kind: "call", time: day(on) }
+}
+
+pub fn gift(on: Int, value: Int = 100, subject: Str = "Ann") -> Outcome {
+  Outcome { subject, time: day(on), value }
+}
+
+// A letter counts for 30 days, and a call for 7.
+pub const usual = Policy { lookbacks: Map.of_pairs([("letter", 24h * 30), ("call", 24h * 7)]) }

@@ -1,0 +1,44 @@
+import attribution { Event, Outcome, Policy, link }
+import ./charity { call, day, gift, letter, usual }
+
+test "a trail has the subject's earlier events, oldest first" {
+  events = [call(9), letter(11), letter(5, "Bob"), letter(1)]
+  outcomes = [gift(10, subject: "Cy"), gift(10), gift(10, subject: "Bob"), gift(0)]
+  expect link(events, outcomes, usual).trails == [[], [3, 0], [2], []]
+}
+
+test "each kind has its own lookback, which includes its last moment" {
+  just_late = Outcome { ..gift(7), time: day(7) + 1us }
+  outcomes = [gift(7), just_late, gift(30), gift(31)]
+  expect link([letter(0), call(0)], outcomes, usual).trails == [[0, 1], [0], [0], []]
+}
+
+test "an event at the outcome's own time only counts if the policy says so" {
+  events = [call(5), Event { ..call(5), time: day(5) + 1us }]
+  expect link(events, [gift(5)], usual).trails == [[]]
+  expect link(events, [gift(5)], Policy { ..usual, counts_same_time: true }).trails == [[0]]
+}
+
+test "events at the same time stay in the caller's order" {
+  expect link([letter(2), call(2), letter(2), call(1)], [gift(3)], usual).trails == [[3, 0, 1, 2]]
+}
+
+test "either list may be empty" {
+  expect link([], [gift(1)], usual).trails == [[]]
+  expect link([call(1)], [], usual).trails == []
+}
+
+test "a lookback is exact from the first possible moment to the last" {
+  start = Moment.checked_from_micros(-(1 << 59)) else panic("that's the first Moment")
+  end = Moment.checked_from_micros(1 << 59) else panic("that's the last Moment")
+  lookbacks: Map<Text, Duration> =
+    Map.of_pairs([("letter", end - start), ("call", end - start - 1us)])
+  events = [Event { ..letter(0), time: start }, Event { ..call(0), time: start }]
+  expect link(events, [Outcome { ..gift(0), time: end }], Policy { lookbacks }).trails == [[0]]
+}
+
+test "a missing or negative lookback is refused" {
+  expect link([Event { ..call(1), kind: "Call" }], [], usual) fails :no_lookback("Call")
+  backward = Policy { lookbacks: Map.of_pairs([("call", -1us)]) }
+  expect link([], [], backward) fails :negative_lookback("call")
+}
