@@ -6,6 +6,9 @@ pub data Policy {
   lookbacks: Map<Text, Duration>,
   // Whether an event at the very time of an outcome precedes it. Set this if times are just dates.
   counts_same_time: Bool = false,
+  // Whether an outcome uses up every event that's eligible for it, even one that earns nothing.
+  // Outcomes take their turns by time, and then in the order that they're listed.
+  uses_up_events: Bool = false,
 }
 
 // Each case holds the kind that's at fault.

@@ -43,6 +43,7 @@ pub fn find_trails(events: [Event], outcomes: [Outcome], policy: Policy) -> List
     // A window that doesn't reach this outcome can't reach a later one.
     open.retain(window => window.reaches(outcome))
     trails[turn] = open.map(window => window.index)
+    if policy.uses_up_events { open.clear() }
   }
 
   trails

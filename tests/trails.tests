@@ -42,3 +42,21 @@ test "a missing or negative lookback is refused" {
   backward = Policy { lookbacks: Map.of_pairs([("call", -1us)]) }
   expect link([], [], backward) fails :negative_lookback("call")
 }
+
+const using_up = Policy { ..usual, uses_up_events: true }
+
+test "outcomes share events, unless the earlier outcome uses them up" {
+  events = [letter(1), letter(3), letter(5)]
+  outcomes = [gift(7), gift(6), gift(4)]
+  expect link(events, outcomes, usual).trails == [[0, 1, 2], [0, 1, 2], [0, 1]]
+  expect link(events, outcomes, using_up).trails == [[], [2], [0, 1]]
+}
+
+test "of two outcomes at the same time, the one that's listed first uses the events up" {
+  expect link([letter(1)], [gift(2, 5), gift(2, 900)], using_up).trails == [[0], []]
+}
+
+test "an outcome doesn't use up an event that isn't eligible for it" {
+  outcomes = [gift(2), gift(3), gift(4, subject: "Bob")]
+  expect link([letter(2), letter(1, "Bob")], outcomes, using_up).trails == [[], [0], [1]]
+}
