@@ -6,12 +6,14 @@ pub module
 
 import ./src/policy as policies
 import ./src/records
+import ./src/repeats
 import ./src/sweep
 
 pub type Event = records.Event
 pub type Outcome = records.Outcome
 pub type Policy = policies.Policy
 pub type PolicyError = policies.PolicyError
+pub type Repeats = repeats.Repeats
 
 // Events and outcomes that have been linked.
 pub type History {

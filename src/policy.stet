@@ -1,13 +1,16 @@
 // The caller's choices about which events count toward an outcome.
 import ./records { Event, Outcome }
+import ./repeats { Repeats }
 
 pub data Policy {
   // How long an event of each kind can earn credit. One that's exactly this old still can.
   lookbacks: Map<Text, Duration>,
   // Whether an event at the very time of an outcome precedes it. Set this if times are just dates.
   counts_same_time: Bool = false,
-  // Whether an outcome uses up every event that's eligible for it, even one that earns nothing.
-  // Outcomes take their turns by time, and then in the order that they're listed.
+  // Repeats are collapsed among the events that an outcome could otherwise credit.
+  repeats: Repeats = :keep_all,
+  // Whether an outcome uses up every event that's eligible for it, even a collapsed repeat or one
+  // that earns nothing. Outcomes take turns by time, and then in the order that they're listed.
   uses_up_events: Bool = false,
 }
 

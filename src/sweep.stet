@@ -1,6 +1,7 @@
 // Finds every outcome's trail in one pass over each subject's history.
 import ./policy { Policy }
 import ./records { Event, Outcome }
+import ./repeats
 
 // An event, with its index in the caller's list and its kind's lookback.
 type Window { subject: Str, time: Moment, index: Size, lookback: Duration }
@@ -42,7 +43,7 @@ pub fn find_trails(events: [Event], outcomes: [Outcome], policy: Policy) -> List
 
     // A window that doesn't reach this outcome can't reach a later one.
     open.retain(window => window.reaches(outcome))
-    trails[turn] = open.map(window => window.index)
+    trails[turn] = repeats.collapse(open.map(window => window.index), events, policy.repeats)
     if policy.uses_up_events { open.clear() }
   }
 

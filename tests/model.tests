@@ -1,5 +1,5 @@
 // Compares the package with a slow version that's written from the spec's words.
-import attribution { Event, Outcome, Policy, link }
+import attribution { Event, Outcome, Policy, Repeats, link }
 import ./charity { day }
 
 // There are few of each, so that ties and repeats are common.
@@ -12,6 +12,7 @@ data Sample {
   outcomes: List<(Donor, Day, i32)>,
   lookbacks: [Day; 3],
   counts_same_time: Bool,
+  repeats: Repeats,
   uses_up_events: Bool,
 }
 
@@ -35,6 +36,7 @@ fn Model.of(sample: Sample) -> Model {
     policy: Policy {
       lookbacks,
       counts_same_time: sample.counts_same_time,
+      repeats: sample.repeats,
       uses_up_events: sample.uses_up_events,
     },
   }
@@ -52,10 +54,23 @@ fn Model.trails(self) -> List<List<Size>> {
     found = by_time(@events.map(event => event.time))
       .filter(index => @may_credit(@events[index], @outcomes[turn]) and not used.has(index))
     if @policy.uses_up_events { used.extend(found) }
-    trails[turn] = found
+    kinds = found.map(index => @events[index].kind)
+    for at, index in found {
+      if not is_repeat(kinds, at, @policy.repeats) { trails[turn].push(index) }
+    }
   }
 
   trails
+}
+
+fn is_repeat(kinds: [Text], at: Size, repeats: Repeats) -> Bool {
+  match repeats {
+    :keep_all => false
+    :first_of_run => kinds.get(at - 1) == kinds[at]
+    :last_of_run => kinds.get(at + 1) == kinds[at]
+    :first_of_kind => kinds[..at].has(kinds[at])
+    :last_of_kind => kinds[at + 1..].has(kinds[at])
+  }
 }
 
 fn by_time(times: [Moment]) -> List<Size> {

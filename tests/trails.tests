@@ -1,4 +1,4 @@
-import attribution { Event, Outcome, Policy, link }
+import attribution { Event, Outcome, Policy, Repeats, link }
 import ./charity { call, day, gift, letter, usual }
 
 test "a trail has the subject's earlier events, oldest first" {
@@ -59,4 +59,27 @@ test "of two outcomes at the same time, the one that's listed first uses the eve
 test "an outcome doesn't use up an event that isn't eligible for it" {
   outcomes = [gift(2), gift(3), gift(4, subject: "Bob")]
   expect link([letter(2), letter(1, "Bob")], outcomes, using_up).trails == [[], [0], [1]]
+}
+
+fn collapsed(events: [Event], repeats: Repeats) -> List<Size> {
+  link(events, [gift(10)], Policy { ..usual, repeats }).trails[0]
+}
+
+test "repeats collapse to the first or last of a run or a kind" {
+  events = [letter(3), letter(4), call(5), call(6), letter(7)]
+  expect collapsed(events, :keep_all) == [0, 1, 2, 3, 4]
+  expect collapsed(events, :first_of_run) == [0, 2, 4]
+  expect collapsed(events, :last_of_run) == [1, 3, 4]
+  expect collapsed(events, :first_of_kind) == [0, 2]
+  expect collapsed(events, :last_of_kind) == [3, 4]
+}
+
+test "an event beyond its lookback neither breaks a run nor hides its repeat" {
+  expect collapsed([letter(0), call(1), letter(2)], :first_of_run) == [0]
+  expect collapsed([call(1), call(9)], each(Repeats.all)) == [1]
+}
+
+test "a collapsed repeat is used up too" {
+  policy = Policy { ..using_up, repeats: :first_of_kind }
+  expect link([letter(1), letter(2)], [gift(3), gift(4)], policy).trails == [[0], []]
 }
