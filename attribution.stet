@@ -7,6 +7,8 @@ pub module
 import ./src/policy as policies
 import ./src/records
 import ./src/repeats
+import ./src/rules
+import ./src/splits
 import ./src/sweep
 
 pub type Event = records.Event
@@ -14,6 +16,11 @@ pub type Outcome = records.Outcome
 pub type Policy = policies.Policy
 pub type PolicyError = policies.PolicyError
 pub type Repeats = repeats.Repeats
+pub type Rule = rules.Rule
+pub type Positions = rules.Positions
+pub type RuleError = rules.RuleError
+pub type Credit = splits.Credit
+pub type Split = splits.Split
 
 // Events and outcomes that have been linked.
 pub type History {
@@ -23,6 +30,7 @@ pub type History {
   // For each outcome, the indexes of the events that share its value, from oldest to newest.
   pub readonly trails: List<List<Size>>,
 }
+  claim @trails.size == @outcomes.size
 
 // Finds each outcome's trail. The lists can be in any order, which only matters among equal times.
 pub fn link(take events: List<Event>, take outcomes: List<Outcome>, take policy: Policy) -> History
@@ -32,4 +40,25 @@ pub fn link(take events: List<Event>, take outcomes: List<Outcome>, take policy:
   policy.check(events)
   trails = sweep.find_trails(events, outcomes, policy)
   History { events, outcomes, policy, trails }
+}
+
+// Divides each outcome's value among its trail. The splits are in the same order as the outcomes.
+pub fn History.credit(self, rule: Rule) -> List<Split> fails RuleError {
+  // An outcome's credits and its unattributed part add up to its value, and only its trail earns.
+  claim if succeeds { @is_divided_by(result) }
+
+  rules.check(rule)
+  var divided = List<Split>()
+  for at, outcome in @outcomes {
+    weights = rules.weigh(rule, @trails[at])
+    divided.push(splits.divide(outcome.value, @trails[at], weights))
+  }
+
+  divided
+}
+
+pub spec fn History.is_divided_by(self, divided: [Split]) -> Bool {
+  divided.size == @outcomes.size and every at, split in divided {
+    split.total() == @outcomes[at].value and split.follows(@trails[at])
+  }
 }

@@ -1,0 +1,72 @@
+// The ways to weigh the events in a trail. An event's share is in proportion to its weight.
+
+pub type Rule =
+  // The oldest event gets everything.
+  | first
+  // The newest event gets everything.
+  | last
+  | even
+  | position(Positions)
+
+// Weights for a trail's two ends, and one that the events between them share evenly. A trail of two
+// has no middle, and a lone event is both first and last.
+pub data Positions { first: Int, middle: Int, last: Int }
+
+pub type RuleError =
+  | negative_weight(Int)
+  // A weight in Positions, times the number of events in a trail's middle, doesn't fit in an Int.
+  | weight_too_large(Int)
+
+RuleError is Shown {
+  fn text(self) -> LogLine {
+    match self {
+      :negative_weight(weight) => "the weight {weight} is negative"
+      :weight_too_large(weight) => "the weight {weight} is too large for so long a trail"
+    }
+  }
+}
+
+// Refuses a bad rule even if no trail would show its fault.
+pub fn check(rule: Rule) fails RuleError {
+  match rule {
+    :first | :last | :even => {}
+    :position(positions) => check_weights([positions.first, positions.middle, positions.last])
+  }
+}
+
+fn check_weights(weights: [Int]) fails RuleError {
+  for weight in weights {
+    if weight < 0 { fail :negative_weight(weight) }
+  }
+}
+
+// Returns a weight for each event in the trail.
+pub fn weigh(rule: Rule, trail: [Size]) -> List<Int> fails RuleError {
+  claim if succeeds { result.size == trail.size }
+
+  match rule {
+    :first => List.filled_by(trail.size, at => if at == 0 { 1 } else { 0 })
+    :last => List.filled_by(trail.size, at => if at == trail.size - 1 { 1 } else { 0 })
+    :even => List.filled(trail.size, 1)
+    :position(positions) => weigh_by_position(positions, trail.size)
+  }
+}
+
+fn weigh_by_position(positions: Positions, size: Size) -> List<Int> fails RuleError {
+  match size {
+    0 => []
+    1 => [max(positions.first, positions.last)]
+    2 => [positions.first, positions.last]
+    else => {
+      // Multiplying the ends is exact, where dividing the middle would round.
+      var weights = List.filled(size, positions.middle)
+      weights[0] = scaled(positions.first, size - 2)
+      weights[size - 1] = scaled(positions.last, size - 2)
+      weights
+    }
+  }
+}
+
+fn scaled(weight: Int, factor: Int) -> Int fails RuleError {
+  weight.checked_mul(factor) else fail :weight_too_large(weight)
+}

@@ -1,0 +1,68 @@
+import attribution { Credit, Event, Positions, Rule, Split, link }
+import ./charity { call, gift, letter, usual }
+
+const u_shape = Positions { first: 40, middle: 20, last: 40 }
+
+// What each event in its trail earns from a gift on day 10.
+fn amounts(events: [Event], value: Int, rule: Rule) -> List<Int> {
+  link(events, [gift(10, value)], usual).credit(rule)[0].credits.map(credit => credit.amount)
+}
+
+fn letters(count: Size) -> List<Event> { List.filled(count, letter(1)) }
+
+test "credits name their events, and an outcome with no trail is unattributed" {
+  history = link([call(9), letter(1)], [gift(10, 70), gift(0, 5)], usual)
+  expect history.credit(:last) == [
+    Split {
+      credits: [Credit { event: 1, amount: 0 }, Credit { event: 0, amount: 70 }],
+      unattributed: 0,
+    },
+    Split { credits: [], unattributed: 5 },
+  ]
+}
+
+test "two letters and a call share a gift by position" {
+  events = [letter(1), letter(5), call(9)]
+  expect amounts(events, 100, :first) == [100, 0, 0]
+  expect amounts(events, 100, :last) == [0, 0, 100]
+  expect amounts(events, 100, :even) == [34, 33, 33]
+  expect amounts(events, 100, :position(u_shape)) == [40, 20, 40]
+}
+
+test "positions fit a trail of any size" {
+  rule = Rule.position(Positions { first: 10, middle: 60, last: 30 })
+  expect amounts(letters(0), 100, rule) == []
+  expect amounts(letters(1), 100, rule) == [100]
+  expect amounts(letters(2), 100, rule) == [25, 75]
+  expect amounts(letters(6), 100, rule) == [10, 15, 15, 15, 15, 30]
+}
+
+test "a lone event is both first and last" {
+  first = each(0, 1)
+  expect amounts(letters(1), 9, :position(Positions { first, middle: 0, last: 1 - first })) == [9]
+}
+
+test "a trail with no weight leaves the value unattributed" {
+  history = link(letters(each(1, 2)), [gift(10, 70)], usual)
+  splits = history.credit(:position(Positions { first: 0, middle: 1, last: 0 }))
+  expect splits[0].unattributed == 70 and splits[0].credits.all(credit => credit.amount == 0)
+}
+
+test "spare units go to the largest remainders, and then to the earlier events" {
+  expect amounts(letters(3), 3, :position(u_shape)) == [1, 1, 1]
+  expect amounts(letters(3), 2, :even) == [1, 1, 0]
+  expect amounts(letters(3), -100, :even) == [-34, -33, -33]
+  expect amounts(letters(3), 0, :even) == [0, 0, 0]
+}
+
+test "the largest values and weights are divided exactly" {
+  huge = Rule.position(Positions { first: Int.max_value(), middle: 0, last: Int.max_value() })
+  expect amounts(letters(2), Int.max_value(), huge) == [1 << 62, (1 << 62) - 1]
+  expect amounts(letters(2), Int.min_value(), huge) == [-(1 << 62), -(1 << 62)]
+  expect amounts(letters(1), Int.min_value(), huge) == [Int.min_value()]
+  expect amounts(letters(4), 1, huge) fails :weight_too_large(_)
+}
+
+test "a negative weight is refused, even if no trail would use it" {
+  expect amounts([], 1, :position(Positions { ..u_shape, middle: -1 })) fails :negative_weight(-1)
+}
