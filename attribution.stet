@@ -50,7 +50,7 @@ pub fn History.credit(self, rule: Rule) -> List<Split> fails RuleError {
   rules.check(rule)
   var divided = List<Split>()
   for at, outcome in @outcomes {
-    weights = rules.weigh(rule, @trails[at])
+    weights = rules.weigh(rule, @trails[at], @events)
     divided.push(splits.divide(outcome.value, @trails[at], weights))
   }
 

@@ -1,4 +1,8 @@
 // The ways to weigh the events in a trail. An event's share is in proportion to its weight.
+import ./records { Event }
+
+// The recency weight of a trail's newest event: 2^62, the largest power of two that fits in an Int.
+const newest_weight = F64(1 << 62)
 
 pub type Rule =
   // The oldest event gets everything.
@@ -7,6 +11,8 @@ pub type Rule =
   | last
   | even
   | position(Positions)
+  // An event's weight halves each time that this much time passes.
+  | recency(Duration)
 
 // Weights for a trail's two ends, and one that the events between them share evenly. A trail of two
 // has no middle, and a lone event is both first and last.
@@ -16,12 +22,14 @@ pub type RuleError =
   | negative_weight(Int)
   // A weight in Positions, times the number of events in a trail's middle, doesn't fit in an Int.
   | weight_too_large(Int)
+  | half_life_not_positive(Duration)
 
 RuleError is Shown {
   fn text(self) -> LogLine {
     match self {
       :negative_weight(weight) => "the weight {weight} is negative"
       :weight_too_large(weight) => "the weight {weight} is too large for so long a trail"
+      :half_life_not_positive(half_life) => "the half-life {half_life} isn't positive"
     }
   }
 }
@@ -31,6 +39,7 @@ pub fn check(rule: Rule) fails RuleError {
   match rule {
     :first | :last | :even => {}
     :position(positions) => check_weights([positions.first, positions.middle, positions.last])
+    :recency(half_life) => if half_life <= 0s { fail :half_life_not_positive(half_life) }
   }
 }
 
@@ -41,7 +50,7 @@ fn check_weights(weights: [Int]) fails RuleError {
 }
 
 // Returns a weight for each event in the trail.
-pub fn weigh(rule: Rule, trail: [Size]) -> List<Int> fails RuleError {
+pub fn weigh(rule: Rule, trail: [Size], events: [Event]) -> List<Int> fails RuleError {
   claim if succeeds { result.size == trail.size }
 
   match rule {
@@ -49,6 +58,7 @@ pub fn weigh(rule: Rule, trail: [Size]) -> List<Int> fails RuleError {
     :last => List.filled_by(trail.size, at => if at == trail.size - 1 { 1 } else { 0 })
     :even => List.filled(trail.size, 1)
     :position(positions) => weigh_by_position(positions, trail.size)
+    :recency(half_life) => weigh_by_recency(half_life, trail.map(index => events[index].time))
   }
 }
 
@@ -69,4 +79,16 @@ fn weigh_by_position(positions: Positions, size: Size) -> List<Int> fails RuleEr
 
 fn scaled(weight: Int, factor: Int) -> Int fails RuleError {
   weight.checked_mul(factor) else fail :weight_too_large(weight)
+}
+
+// Ages are measured from the newest event. That gives the same proportions as measuring from the
+// outcome, but an old trail's weights can't all round to 0.
+fn weigh_by_recency(half_life: Duration, times: [Moment]) -> List<Int> {
+  newest = times.max() else return []
+  times.map(time => decayed_weight(newest - time, half_life))
+}
+
+fn decayed_weight(age: Duration, half_life: Duration) -> Int {
+  halvings = F64(age.micros()) / F64(half_life.micros())
+  (newest_weight * (-halvings).exp2()).to_int(low: 0) else panic("a weight only shrinks with age")
 }

@@ -66,3 +66,20 @@ test "the largest values and weights are divided exactly" {
 test "a negative weight is refused, even if no trail would use it" {
   expect amounts([], 1, :position(Positions { ..u_shape, middle: -1 })) fails :negative_weight(-1)
 }
+
+test "by recency, a weight halves with each half-life" {
+  expect amounts([letter(1), letter(5), call(9)], 700, :recency(24h * 4)) == [100, 200, 400]
+  expect amounts([letter(9), call(9)], 700, :recency(1h)) == [350, 350]
+  expect amounts([], 700, :recency(1h)) == []
+
+  // Half a half-life apart, the shares are 1 to the square root of 2.
+  expect amounts([letter(8), call(9)], 1_000_000, :recency(48h)) == [414_214, 585_786]
+}
+
+test "events that are very many half-lives old still share the whole value" {
+  expect amounts([letter(1), letter(2), letter(2)], 100, :recency(1us)) == [0, 50, 50]
+}
+
+test "a half-life has to be positive" {
+  expect amounts([], 1, :recency(each(0s, -1h))) fails :half_life_not_positive(_)
+}
