@@ -18,6 +18,7 @@ pub type PolicyError = policies.PolicyError
 pub type Repeats = repeats.Repeats
 pub type Rule = rules.Rule
 pub type Positions = rules.Positions
+pub type Step = rules.Step
 pub type RuleError = rules.RuleError
 pub type Credit = splits.Credit
 pub type Split = splits.Split
@@ -47,10 +48,10 @@ pub fn History.credit(self, rule: Rule) -> List<Split> fails RuleError {
   // An outcome's credits and its unattributed part add up to its value, and only its trail earns.
   claim if succeeds { @is_divided_by(result) }
 
-  rules.check(rule)
+  rules.check(rule, @events)
   var divided = List<Split>()
   for at, outcome in @outcomes {
-    weights = rules.weigh(rule, @trails[at], @events)
+    weights = rules.weigh(rule, @trails[at], @events, outcome, at)
     divided.push(splits.divide(outcome.value, @trails[at], weights))
   }
 

@@ -1,5 +1,5 @@
 // The ways to weigh the events in a trail. An event's share is in proportion to its weight.
-import ./records { Event }
+import ./records { Event, Outcome }
 
 // The recency weight of a trail's newest event: 2^62, the largest power of two that fits in an Int.
 const newest_weight = F64(1 << 62)
@@ -13,12 +13,30 @@ pub type Rule =
   | position(Positions)
   // An event's weight halves each time that this much time passes.
   | recency(Duration)
+  // Each event has the weight of its kind.
+  | by_kind(Map<Text, Int>)
+  // Each event has the weight that the caller's function gives it.
+  | custom(fn(Step) -> Int)
 
 // Weights for a trail's two ends, and one that the events between them share evenly. A trail of two
 // has no middle, and a lone event is both first and last.
 pub data Positions { first: Int, middle: Int, last: Int }
 
+// One event in one outcome's trail, as a custom rule sees it.
+pub data Step {
+  event: read Event,
+  outcome: read Outcome,
+  // Their indexes in the caller's lists, for looking up anything else that's known about them.
+  event_index: Size,
+  outcome_index: Size,
+  // The oldest event in the trail is at position 0.
+  position: Size,
+  trail_size: Size,
+}
+
 pub type RuleError =
+  // Some event has this kind, and the rule leaves it out.
+  | no_weight(Text)
   | negative_weight(Int)
   // A weight in Positions, times the number of events in a trail's middle, doesn't fit in an Int.
   | weight_too_large(Int)
@@ -27,6 +45,7 @@ pub type RuleError =
 RuleError is Shown {
   fn text(self) -> LogLine {
     match self {
+      :no_weight(kind) => "the kind {kind} has no weight"
       :negative_weight(weight) => "the weight {weight} is negative"
       :weight_too_large(weight) => "the weight {weight} is too large for so long a trail"
       :half_life_not_positive(half_life) => "the half-life {half_life} isn't positive"
@@ -34,12 +53,32 @@ RuleError is Shown {
   }
 }
 
-// Refuses a bad rule even if no trail would show its fault.
-pub fn check(rule: Rule) fails RuleError {
+pub spec fn is_valid(rule: Rule, events: [Event]) -> Bool {
   match rule {
-    :first | :last | :even => {}
+    :first | :last | :even | :custom(_) => true
+    :position(positions) => positions.first >= 0 and positions.middle >= 0 and positions.last >= 0
+    :recency(half_life) => half_life > 0s
+    :by_kind(weights) => (every event in events { weights.has(event.kind) })
+      and every _, weight in weights { weight >= 0 }
+  }
+}
+
+// Refuses a bad rule even if no trail would show its fault.
+pub fn check(rule: Rule, events: [Event]) fails RuleError {
+  claim succeeds == is_valid(rule, events)
+
+  match rule {
+    :first | :last | :even | :custom(_) => {}
     :position(positions) => check_weights([positions.first, positions.middle, positions.last])
     :recency(half_life) => if half_life <= 0s { fail :half_life_not_positive(half_life) }
+    :by_kind(weights) => {
+      check_weights(weights.values())
+
+      // Taking a missing weight as 0 would let a misspelled kind silently lose its credit.
+      for event in events {
+        if not weights.has(event.kind) { fail :no_weight(event.kind) }
+      }
+    }
   }
 }
 
@@ -49,9 +88,18 @@ fn check_weights(weights: [Int]) fails RuleError {
   }
 }
 
-// Returns a weight for each event in the trail.
-pub fn weigh(rule: Rule, trail: [Size], events: [Event]) -> List<Int> fails RuleError {
-  claim if succeeds { result.size == trail.size }
+// Returns a weight for each event in an outcome's trail.
+pub fn weigh(
+  rule: Rule,
+  trail: [Size],
+  events: [Event],
+  outcome: Outcome,
+  outcome_index: Size,
+) -> List<Int> fails RuleError {
+  proved require is_valid(rule, events)
+  claim if succeeds {
+    result.size == trail.size and every weight in result { weight >= 0 }
+  }
 
   match rule {
     :first => List.filled_by(trail.size, at => if at == 0 { 1 } else { 0 })
@@ -59,6 +107,20 @@ pub fn weigh(rule: Rule, trail: [Size], events: [Event]) -> List<Int> fails Rule
     :even => List.filled(trail.size, 1)
     :position(positions) => weigh_by_position(positions, trail.size)
     :recency(half_life) => weigh_by_recency(half_life, trail.map(index => events[index].time))
+    :by_kind(weights) => trail.map(index => weights[events[index].kind])
+    :custom(weight_of) => {
+      weights = List.filled_by(trail.size, position => weight_of(Step {
+        event: events[trail[position]],
+        outcome,
+        event_index: trail[position],
+        outcome_index,
+        position,
+        trail_size: trail.size,
+      }))
+
+      check_weights(weights)
+      weights
+    }
   }
 }
 

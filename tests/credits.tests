@@ -1,4 +1,4 @@
-import attribution { Credit, Event, Positions, Rule, Split, link }
+import attribution { Credit, Event, Positions, Rule, Split, Step, link }
 import ./charity { call, gift, letter, usual }
 
 const u_shape = Positions { first: 40, middle: 20, last: 40 }
@@ -82,4 +82,38 @@ test "events that are very many half-lives old still share the whole value" {
 
 test "a half-life has to be positive" {
   expect amounts([], 1, :recency(each(0s, -1h))) fails :half_life_not_positive(_)
+}
+
+fn kind_weights(for_letter: Int, for_call: Int) -> Rule {
+  :by_kind(Map.of_pairs([("letter", for_letter), ("call", for_call)]))
+}
+
+test "by kind, every event has its kind's weight" {
+  expect amounts([letter(1), letter(5), call(9)], 100, kind_weights(1, 3)) == [20, 20, 60]
+  expect link([letter(1)], [gift(2)], usual).credit(kind_weights(0, 3))[0].unattributed == 100
+}
+
+test "a kind whose weight is missing or negative is refused, even if it's in no trail" {
+  expect amounts([call(11)], 1, :by_kind(Map.of_pairs([("letter", 1)]))) fails :no_weight("call")
+  expect amounts([], 1, kind_weights(1, -2)) fails :negative_weight(-2)
+}
+
+fn score(step: Step, scores: List<Int>) -> Int { scores[step.event_index] }
+
+test "a custom rule can give each event its own weight, which can't be negative" {
+  events = [call(9), letter(1)]
+  expect amounts(events, 100, :custom(score(_, [9, 1]))) == [10, 90]
+  expect amounts(events, 100, :custom(score(_, [9, -1]))) fails :negative_weight(-1)
+}
+
+fn is_the_second_gifts_call(step: Step) -> Int {
+  places = (step.event_index, step.outcome_index, step.position, step.trail_size)
+  if step.event == call(9) and step.outcome == gift(11) and places == (0, 1, 2, 3) { 1 } else { 0 }
+}
+
+test "a custom rule sees the event, the outcome and their places" {
+  history = link([call(9), letter(1), letter(2)], [gift(10), gift(11)], usual)
+  splits = history.credit(:custom(is_the_second_gifts_call))
+  expect splits[0].unattributed == 100
+  expect splits[1].credits[2] == Credit { event: 0, amount: 100 }
 }
