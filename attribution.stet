@@ -10,6 +10,7 @@ import ./src/repeats
 import ./src/rules
 import ./src/splits
 import ./src/sweep
+import ./src/totals
 
 pub type Event = records.Event
 pub type Outcome = records.Outcome
@@ -22,6 +23,8 @@ pub type Step = rules.Step
 pub type RuleError = rules.RuleError
 pub type Credit = splits.Credit
 pub type Split = splits.Split
+pub type Totals = totals.Totals
+pub type TooLarge = totals.TooLarge
 
 // Events and outcomes that have been linked.
 pub type History {
@@ -56,6 +59,14 @@ pub fn History.credit(self, rule: Rule) -> List<Split> fails RuleError {
   }
 
   divided
+}
+
+// Adds up the rule's credits for each kind of event.
+pub fn History.totals(self, rule: Rule) -> Totals fails RuleError | TooLarge {
+  // The totals account for all of the outcomes' value.
+  claim if succeeds { result.total() == @outcomes.sum(outcome => outcome.value) }
+
+  totals.add_up(@credit(rule), @events, @policy.lookbacks.keys())
 }
 
 pub spec fn History.is_divided_by(self, divided: [Split]) -> Bool {

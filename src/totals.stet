@@ -1,0 +1,83 @@
+// Adds up credits by the kind of event that earned them.
+import ./records { Event }
+import ./splits { Credit, Split }
+
+// `by_kind` has every kind in the policy's lookbacks, in that order, even if it earned nothing.
+pub data Totals { by_kind: Map<Text, Int>, unattributed: Int }
+
+// A figure to be reported doesn't fit in an Int.
+pub data TooLarge {}
+
+TooLarge is Shown {
+  fn text(self) -> LogLine { "the amounts add up to more than 64 bits can hold" }
+}
+
+// Every total is exactly what that kind's events earned, or what was left unattributed.
+pub spec fn Totals.sum_up(self, splits: [Split], events: [Event]) -> Bool {
+  @unattributed == splits.sum(split => split.unattributed) and every kind, total in @by_kind {
+    total == splits.sum(split => earned(kind, split.credits, events))
+  }
+}
+
+pub spec fn Totals.total(self) -> Int {
+  @by_kind.entry_list().sum(entry => entry.value) + @unattributed
+}
+
+spec fn earned(kind: Str, credits: [Credit], events: [Event]) -> Int {
+  credits.sum(credit => if events.get(credit.event) is some(event) and event.kind == kind {
+    credit.amount
+  } else {
+    0
+  })
+}
+
+// `kinds` has to include the kind of every event that has a credit.
+pub fn add_up(splits: [Split], events: [Event], kinds: [Text]) -> Totals fails TooLarge {
+  claim if succeeds { result.sum_up(splits, events) }
+  claim if succeeds { result.total() == splits.sum(split => split.total()) }
+
+  // The sums are wide, so that only the final totals have to fit, whatever order they're added in.
+  var sums = Map<Text, i128>(), unattributed: i128 = 0
+  for kind in kinds { sums[kind] = 0 }
+  for at, split in splits {
+    invariant unattributed == splits[..at].sum(done => done.unattributed)
+    invariant sums.entry_list().sum(entry => entry.value) + unattributed
+      == splits[..at].sum(done => done.total())
+    invariant every kind: Text {
+      if sums.get(kind) is some(sum) {
+        sum == splits[..at].sum(done => earned(kind, done.credits, events))
+      }
+    }
+
+    unattributed += split.unattributed
+    add_credits(edit sums, split.credits, events)
+  }
+
+  var by_kind = Map<Text, Int>()
+  entries = sums.entry_list()
+  for at, entry in entries {
+    invariant by_kind.entry_list().sum(done => done.value) == entries[..at].sum(done => done.value)
+    invariant every later in at..entries.size { not by_kind.has(entries[later].key) }
+
+    by_kind[entry.key] = narrowed(entry.value)
+  }
+
+  Totals { by_kind, unattributed: narrowed(unattributed) }
+}
+
+fn add_credits(edit sums: Map<Text, i128>, credits: [Credit], events: [Event]) {
+  claim sums.entry_list().sum(entry => entry.value)
+    == (old sums).entry_list().sum(entry => entry.value) + credits.sum(credit => credit.amount)
+  claim every kind: Text {
+    if sums.get(kind) is some(sum) {
+      (old sums).get(kind) is some(before) and sum == before + earned(kind, credits, events)
+    }
+  }
+
+  for credit in credits {
+    edit sum = sums.get(events[credit.event].kind) else panic("every event's kind is listed")
+    sum += credit.amount
+  }
+}
+
+fn narrowed(sum: i128) -> Int fails TooLarge { Int.of(sum) else fail TooLarge {} }
