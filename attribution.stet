@@ -4,6 +4,7 @@
 
 pub module
 
+import ./src/comparison
 import ./src/policy as policies
 import ./src/records
 import ./src/repeats
@@ -25,6 +26,8 @@ pub type Credit = splits.Credit
 pub type Split = splits.Split
 pub type Totals = totals.Totals
 pub type TooLarge = totals.TooLarge
+pub type Comparison = comparison.Comparison
+pub type Row = comparison.Row
 
 // Events and outcomes that have been linked.
 pub type History {
@@ -67,6 +70,11 @@ pub fn History.totals(self, rule: Rule) -> Totals fails RuleError | TooLarge {
   claim if succeeds { result.total() == @outcomes.sum(outcome => outcome.value) }
 
   totals.add_up(@credit(rule), @events, @policy.lookbacks.keys())
+}
+
+// Shows what each kind would earn from the same trails under each of the rules.
+pub fn History.compare(self, candidates: [Rule]) -> Comparison fails RuleError | TooLarge {
+  comparison.side_by_side(candidates.map(rule => @totals(rule)), @policy.lookbacks.keys())
 }
 
 pub spec fn History.is_divided_by(self, divided: [Split]) -> Bool {
