@@ -1,5 +1,5 @@
 // Compares the package with a slow version that's written from the spec's words.
-import attribution { Event, Outcome, Policy, Repeats, link }
+import attribution { Event, Outcome, Policy, Positions, Repeats, Rule, Step, link }
 import ./charity { day }
 
 // There are few of each, so that ties and repeats are common.
@@ -80,4 +80,79 @@ fn by_time(times: [Moment]) -> List<Size> {
 test "trails match the model" (sample: Sample) {
   model = Model.of(sample)
   expect link(model.events, model.outcomes, model.policy).trails == model.trails()
+}
+
+type Weighting = first | last | even | position | recency | by_kind | rising
+
+fn rising(step: Step) -> Int { step.position }
+
+fn Weighting.rule(self) -> Rule {
+  match self {
+    :first => :first
+    :last => :last
+    :even => :even
+    :position => :position(Positions { first: 5, middle: 2, last: 3 })
+    :recency => :recency(48h)
+    :by_kind => :by_kind(Map.of_pairs([("letter", 1), ("call", 4), ("visit", 0)]))
+    :rising => :custom(rising)
+  }
+}
+
+fn Weighting.weight(self, trail: [Event], at: Size, outcome: Outcome) -> F64 {
+  is_last = at == trail.size - 1
+  match self {
+    :first => if at == 0 { 1.0 } else { 0.0 }
+    :last => if is_last { 1.0 } else { 0.0 }
+    :even => 1.0
+    :position => if at == 0 { 0.5 } else if is_last { 0.3 } else { 0.2 / F64(trail.size - 2) }
+    :recency => F64(0.5).pow((outcome.time - trail[at].time).float_seconds() / 48h.float_seconds())
+    :by_kind => match trail[at].kind {
+      "letter" => 1.0
+      "call" => 4.0
+      else => 0.0
+    }
+    :rising => F64(at)
+  }
+}
+
+test "credits add up, and each is less than a unit from the model's share" (
+  sample: Sample,
+  weighting: Weighting,
+) {
+  model = Model.of(sample)
+  splits = link(model.events, model.outcomes, model.policy).credit(weighting.rule())
+  for turn, trail in model.trails() {
+    (outcome, split) = (model.outcomes[turn], splits[turn])
+    events = trail.map(index => model.events[index])
+    weights = List.filled_by(events.size, at => weighting.weight(events, at, outcome))
+    whole = weights.sum()
+
+    expect split.credits.map(credit => credit.event) == trail
+    expect split.credits.sum(credit => credit.amount) + split.unattributed == outcome.value
+    expect split.unattributed == if whole == 0.0 { outcome.value } else { 0 }
+    for at, credit in split.credits {
+      share = if whole == 0.0 { 0.0 } else { F64(outcome.value) * weights[at] / whole }
+      expect (F64(credit.amount) - share).abs() < 1.0
+    }
+  }
+}
+
+test "totals and comparisons agree with the credits" (sample: Sample) {
+  model = Model.of(sample)
+  history = link(model.events, model.outcomes, model.policy)
+  rules = Weighting.all.map(weighting => weighting.rule())
+  comparison = history.compare(rules)
+  for column, rule in rules {
+    (splits, totals) = (history.credit(rule), history.totals(rule))
+    expect totals.unattributed == splits.sum(split => split.unattributed)
+    expect comparison.unattributed.amounts[column] == totals.unattributed
+    for kind in Kind.all {
+      earned = splits
+        .flat_map(split => split.credits)
+        .filter(credit => model.events[credit.event].kind == kind.name)
+        .sum(credit => credit.amount)
+      expect totals.by_kind[kind.name] == earned
+      expect comparison.by_kind[kind.name].amounts[column] == earned
+    }
+  }
 }
