@@ -1,0 +1,75 @@
+// Runs large histories through the package, including shapes on which a search of all events for
+// each outcome would take hours.
+import attribution { Event, Outcome, Policy, Positions, Rule }
+import random
+
+fn second(number: Int) -> Moment { Moment.epoch() + 1s * number }
+
+// Returns the number of events in all of the trails.
+fn run(
+  title: Str,
+  take events: List<Event>,
+  take outcomes: List<Outcome>,
+  take policy: Policy,
+) -> Int {
+  value = outcomes.sum(outcome => outcome.value)
+  rules: List<Rule> = [:even, :recency(24h), :position(Positions { first: 2, middle: 1, last: 2 })]
+
+  start = Clock.monotonic()
+  history = attribution.link(events, outcomes, policy)
+  linked = Clock.monotonic()
+  comparison = history.compare(rules)
+  Console.print("{title}: linked in {linked - start}, compared in {Clock.monotonic() - linked}")
+
+  for column, unattributed in comparison.unattributed.amounts {
+    credited = comparison.by_kind.values().sum(row => row.amounts[column])
+    if credited + unattributed != value { panic("a rule's totals don't add up") }
+  }
+
+  history.trails.sum(trail => trail.size)
+}
+
+fn many_subjects() {
+  var rng = random.new(1)
+  year = 365 * 24 * 3600
+  events = List.filled_by(1_000_000, _ => Event {
+    subject: "donor {rng.below(100_000)}",
+    kind: if rng.below(4) == 0 { "call" } else { "letter" },
+    time: second(rng.below(year)),
+  })
+
+  outcomes = List.filled_by(200_000, _ => Outcome {
+    subject: "donor {rng.below(100_000)}",
+    time: second(rng.below(year)),
+    value: rng.below(50_000),
+  })
+
+  policy = Policy { lookbacks: Map.of_pairs([("letter", 24h * 180), ("call", 24h * 30)]) }
+  if run("many subjects", events, outcomes, policy) == 0 { panic("nothing was linked") }
+}
+
+fn one_busy_subject() {
+  count = 200_000
+  events = List.filled_by(count, n => Event { subject: "Ann", kind: "letter", time: second(n) })
+  outcomes = List.filled_by(count, n => Outcome { subject: "Ann", time: second(n + 1), value: n })
+  policy = Policy { lookbacks: Map.of_pairs([("letter", 24h * 30)]), uses_up_events: true }
+  if run("one busy subject", events, outcomes, policy) != count { panic("each letter earns once") }
+}
+
+fn one_long_trail() {
+  count = 200_000
+  events = List.filled_by(count, n => Event { subject: "Ann", kind: "ad {n}", time: second(n) })
+  gift = Outcome { subject: "Ann", time: second(count), value: 999_999_999 }
+  policy = Policy {
+    lookbacks: Map.of(events, event => (event.kind, 24h * 30)),
+    repeats: :last_of_kind,
+  }
+
+  if run("one long trail", events, [gift], policy) != count { panic("no kind is a repeat") }
+}
+
+fn main() {
+  many_subjects()
+  one_busy_subject()
+  one_long_trail()
+}
