@@ -53,3 +53,37 @@ pub spec fn Policy.is_eligible(self, event: Event, outcome: Outcome) -> Bool {
     and @lookbacks.get(event.kind) is some(lookback)
     and age <= lookback.micros()
 }
+
+// Outcome `a` takes its turn before outcome `b`.
+pub spec fn has_earlier_turn(outcomes: [Outcome], a: Int, b: Int) -> Bool {
+  outcomes.get(a) is some(first)
+    and outcomes.get(b) is some(second)
+    and (first.time < second.time or (first.time == second.time and a < b))
+}
+
+// The event is eligible for `outcomes[turn]`, and no outcome with an earlier turn has used it up.
+pub spec fn Policy.is_available(self, event: Event, outcomes: [Outcome], turn: Int) -> Bool {
+  is_used_up = @uses_up_events and any other, rival in outcomes {
+    has_earlier_turn(outcomes, other, turn) and @is_eligible(event, rival)
+  }
+
+  outcomes.get(turn) is some(outcome) and @is_eligible(event, outcome) and not is_used_up
+}
+
+// The trail has only events that are available to it, and all of them unless repeats are collapsed.
+pub spec fn Policy.allows_trail(
+  self,
+  trail: [Size],
+  events: [Event],
+  outcomes: [Outcome],
+  turn: Int,
+) -> Bool {
+  (every index in trail {
+    index < events.size and @is_available(events[index], outcomes, turn)
+  })
+    and every index, event in events {
+      if @repeats is :keep_all and @is_available(event, outcomes, turn) {
+        any kept in trail { kept == index }
+      }
+    }
+}

@@ -1,0 +1,131 @@
+// Why the windows that are open at an outcome's turn are just the events that are available to it.
+part of sweep
+
+spec fn Window.is_from(self, events: [Event], policy: Policy) -> Bool {
+  events.get(@index) is some(event)
+    and event.subject == @subject
+    and event.time == @time
+    and policy.lookbacks.get(event.kind) == @lookback
+}
+
+spec fn are_in_order(windows: [Window]) -> Bool {
+  every j in 0..windows.size {
+    every i in 0..j {
+      windows[i].subject < windows[j].subject
+        or (windows[i].subject == windows[j].subject and windows[i].time <= windows[j].time)
+    }
+  }
+}
+
+spec fn are_windows(windows: [Window], events: [Event], policy: Policy) -> Bool {
+  are_in_order(windows)
+    and (every window in windows { window.is_from(events, policy) })
+    and every index in 0..events.size {
+      any window in windows { window.index == index }
+    }
+}
+
+spec fn is_met_before(outcomes: [Outcome], a: Int, b: Int) -> Bool {
+  outcomes.get(a) is some(first)
+    and outcomes.get(b) is some(second)
+    and (first.subject < second.subject
+      or (first.subject == second.subject and has_earlier_turn(outcomes, a, b)))
+}
+
+spec fn are_turns(turns: [Size], outcomes: [Outcome]) -> Bool {
+  (every turn in turns { turn < outcomes.size })
+    and (every index in 0..outcomes.size {
+      any turn in turns { turn == index }
+    })
+    and every j in 0..turns.size {
+      every i in 0..j { is_met_before(outcomes, turns[i], turns[j]) }
+    }
+}
+
+// The sweep had already opened this window before it came to `turns[at]`.
+spec fn Window.was_met(self, turns: [Size], at: Int, outcomes: [Outcome], policy: Policy) -> Bool {
+  turns.get(at - 1) is some(turn)
+    and outcomes.get(turn) is some(previous)
+    and @opens_before(previous, policy.counts_same_time)
+}
+
+spec fn Window.is_open(self, turns: [Size], at: Int, outcomes: [Outcome], policy: Policy) -> Bool {
+  turns.get(at) is some(turn)
+    and outcomes.get(turn) is some(outcome)
+    and @opens_before(outcome, policy.counts_same_time)
+    and @reaches(outcome)
+    and not (policy.uses_up_events and @was_met(turns, at, outcomes, policy))
+}
+
+proof fn open_means_available(
+  window: Window,
+  turns: [Size],
+  at: Int,
+  events: [Event],
+  outcomes: [Outcome],
+  policy: Policy,
+) {
+  require are_turns(turns, outcomes) and 0 <= at < turns.size and window.is_from(events, policy)
+  claim window.is_open(turns, at, outcomes, policy)
+    == policy.is_available(events[window.index], outcomes, turns[at])
+
+  event = events[window.index]
+  prove every outcome in outcomes {
+    policy.is_eligible(event, outcome)
+      == (window.opens_before(outcome, policy.counts_same_time) and window.reaches(outcome))
+  }
+
+  if not policy.is_eligible(event, outcomes[turns[at]]) { return }
+  if window.was_met(turns, at, outcomes, policy) {
+    // The previous outcome lies between the event and this one, so it's within the lookback too.
+    prove is_met_before(outcomes, turns[at - 1], turns[at])
+    prove policy.is_eligible(event, outcomes[turns[at - 1]])
+      and has_earlier_turn(outcomes, turns[at - 1], turns[at])
+  } else {
+    prove every place, turn in turns {
+      not (has_earlier_turn(outcomes, turn, turns[at])
+        and policy.is_eligible(event, outcomes[turn]))
+    } by {
+      prove if place > at { is_met_before(outcomes, turns[at], turn) }
+      prove if place < at - 1 { is_met_before(outcomes, turn, turns[at - 1]) }
+    }
+  }
+}
+
+proof fn open_windows_make_a_trail(
+  trail: [Size],
+  open: [Window],
+  windows: [Window],
+  turns: [Size],
+  at: Int,
+  events: [Event],
+  outcomes: [Outcome],
+  policy: Policy,
+) {
+  require are_windows(windows, events, policy)
+    and are_turns(turns, outcomes)
+    and 0 <= at < turns.size
+  require every window in open {
+    window.is_from(events, policy) and window.is_open(turns, at, outcomes, policy)
+  }
+
+  require every window in windows {
+    if window.is_open(turns, at, outcomes, policy) { open.has(window) }
+  }
+
+  require every index in trail { open.map(window => window.index).has(index) }
+  require if policy.repeats is :keep_all { trail == open.map(window => window.index) }
+  claim policy.allows_trail(trail, events, outcomes, turns[at])
+
+  prove every window in open {
+    policy.is_available(events[window.index], outcomes, turns[at])
+  } by {
+    open_means_available(window, turns, at, events, outcomes, policy)
+  }
+
+  prove every window in windows {
+    if policy.is_available(events[window.index], outcomes, turns[at]) { open.has(window) }
+  } by {
+    open_means_available(window, turns, at, events, outcomes, policy)
+  }
+}
