@@ -38,11 +38,18 @@ pub type History {
   pub readonly trails: List<List<Size>>,
 }
   claim @trails.size == @outcomes.size
+  // A trail has only eligible events that aren't used up, and all of them if it keeps its repeats.
+  claim every turn, trail in @trails { @policy.allows_trail(trail, @events, @outcomes, turn) }
 
 // Finds each outcome's trail. The lists can be in any order, which only matters among equal times.
 pub fn link(take events: List<Event>, take outcomes: List<Outcome>, take policy: Policy) -> History
     fails PolicyError {
   claim succeeds == (old policy).covers(old events)
+  claim if succeeds {
+    result.events == old events and result.outcomes == old outcomes
+  }
+
+  claim if succeeds { identical(result.policy, old policy) }
 
   policy.check(events)
   trails = sweep.find_trails(events, outcomes, policy)
@@ -53,6 +60,9 @@ pub fn link(take events: List<Event>, take outcomes: List<Outcome>, take policy:
 pub fn History.credit(self, rule: Rule) -> List<Split> fails RuleError {
   // An outcome's credits and its unattributed part add up to its value, and only its trail earns.
   claim if succeeds { @is_divided_by(result) }
+
+  // These two rules can also be refused for the weights that they give a particular trail.
+  claim if rule is not (:position(_) | :custom(_)) { succeeds == rules.is_valid(rule, @events) }
 
   rules.check(rule, @events)
   var divided = List<Split>()
@@ -68,6 +78,9 @@ pub fn History.credit(self, rule: Rule) -> List<Split> fails RuleError {
 pub fn History.totals(self, rule: Rule) -> Totals fails RuleError | TooLarge {
   // The totals account for all of the outcomes' value.
   claim if succeeds { result.total() == @outcomes.sum(outcome => outcome.value) }
+
+  // Each kind's total is what its events earned.
+  claim if succeeds and @credit(rule) returns divided { result.sum_up(divided, @events) }
 
   totals.add_up(@credit(rule), @events, @policy.lookbacks.keys())
 }
