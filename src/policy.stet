@@ -1,6 +1,6 @@
 // The caller's choices about which events count toward an outcome.
 import ./records { Event, Outcome }
-import ./repeats { Repeats }
+import ./repeats { Repeats, has_kind }
 
 pub data Policy {
   // How long an event of each kind can earn credit. One that's exactly this old still can.
@@ -70,7 +70,8 @@ pub spec fn Policy.is_available(self, event: Event, outcomes: [Outcome], turn: I
   outcomes.get(turn) is some(outcome) and @is_eligible(event, outcome) and not is_used_up
 }
 
-// The trail has only events that are available to it, and all of them unless repeats are collapsed.
+// The trail has only events that are available to it. It has every one of them, or if repeats are
+// collapsed, at least one of each kind.
 pub spec fn Policy.allows_trail(
   self,
   trail: [Size],
@@ -82,8 +83,12 @@ pub spec fn Policy.allows_trail(
     index < events.size and @is_available(events[index], outcomes, turn)
   })
     and every index, event in events {
-      if @repeats is :keep_all and @is_available(event, outcomes, turn) {
-        any kept in trail { kept == index }
+      if @is_available(event, outcomes, turn) {
+        if @repeats is :keep_all {
+          any kept in trail { kept == index }
+        } else {
+          has_kind(trail, event.kind, events)
+        }
       }
     }
 }

@@ -6,6 +6,7 @@ pub type Repeats = keep_all | first_of_run | last_of_run | first_of_kind | last_
 
 pub fn collapse(trail: [Size], events: [Event], repeats: Repeats) -> List<Size> {
   claim every index in result { trail.has(index) }
+  claim keeps_every_kind(result, trail, events)
   claim if repeats is :keep_all { result == trail }
 
   match repeats {
@@ -19,9 +20,12 @@ pub fn collapse(trail: [Size], events: [Event], repeats: Repeats) -> List<Size> 
 
 fn first_of_each_run(trail: [Size], events: [Event]) -> List<Size> {
   claim every index in result { trail.has(index) }
+  claim keeps_every_kind(result, trail, events)
 
   var kept = List<Size>()
   for at, index in trail {
+    invariant keeps_every_kind(kept, trail[..at], events)
+
     if at == 0 or events[index].kind != events[trail[at - 1]].kind { kept.push(index) }
   }
 
@@ -30,13 +34,27 @@ fn first_of_each_run(trail: [Size], events: [Event]) -> List<Size> {
 
 fn first_of_each_kind(trail: [Size], events: [Event]) -> List<Size> {
   claim every index in result { trail.has(index) }
+  claim keeps_every_kind(result, trail, events)
 
   var kept = List<Size>(), seen = Set<Text>()
-  for index in trail {
+  for at, index in trail {
+    invariant keeps_every_kind(kept, trail[..at], events)
+    invariant every kind in seen { has_kind(kept, kind, events) }
+
     if seen.has(events[index].kind) { continue }
     seen.add(events[index].kind)
     kept.push(index)
   }
 
   kept
+}
+
+pub spec fn keeps_every_kind(kept: [Size], trail: [Size], events: [Event]) -> Bool {
+  every index in trail {
+    if events.get(index) is some(event) { has_kind(kept, event.kind, events) }
+  }
+}
+
+pub spec fn has_kind(trail: [Size], kind: Str, events: [Event]) -> Bool {
+  any index in trail { events.get(index) is some(event) and event.kind == kind }
 }

@@ -114,6 +114,7 @@ proof fn open_windows_make_a_trail(
   }
 
   require every index in trail { open.map(window => window.index).has(index) }
+  require repeats.keeps_every_kind(trail, open.map(window => window.index), events)
   require if policy.repeats is :keep_all { trail == open.map(window => window.index) }
   claim policy.allows_trail(trail, events, outcomes, turns[at])
 
