@@ -61,7 +61,7 @@ pub fn History.credit(self, rule: Rule) -> List<Split> fails RuleError {
   // An outcome's credits and its unattributed part add up to its value, and only its trail earns.
   claim if succeeds { @is_divided_by(result) }
 
-  // These two rules can also be refused for the weights that they give a particular trail.
+  // A valid rule is accepted. Only these two can also be refused for what they make of a trail.
   claim if rule is not (:position(_) | :custom(_)) { succeeds == rules.is_valid(rule, @events) }
 
   rules.check(rule, @events)

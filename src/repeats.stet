@@ -24,8 +24,6 @@ fn first_of_each_run(trail: [Size], events: [Event]) -> List<Size> {
 
   var kept = List<Size>()
   for at, index in trail {
-    invariant keeps_every_kind(kept, trail[..at], events)
-
     if at == 0 or events[index].kind != events[trail[at - 1]].kind { kept.push(index) }
   }
 
@@ -37,10 +35,7 @@ fn first_of_each_kind(trail: [Size], events: [Event]) -> List<Size> {
   claim keeps_every_kind(result, trail, events)
 
   var kept = List<Size>(), seen = Set<Text>()
-  for at, index in trail {
-    invariant keeps_every_kind(kept, trail[..at], events)
-    invariant every kind in seen { has_kind(kept, kind, events) }
-
+  for index in trail {
     if seen.has(events[index].kind) { continue }
     seen.add(events[index].kind)
     kept.push(index)

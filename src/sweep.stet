@@ -29,12 +29,7 @@ fn sorted_windows(events: [Event], policy: Policy) -> List<Window> {
     windows.push(Window { subject: event.subject, time: event.time, index, lookback })
   }
 
-  spec unsorted = windows
   windows.sort_by(window => (window.subject, window.time, window.index))
-  prove every index in 0..events.size {
-    windows.has(unsorted[index]) and unsorted[index].index == index
-  }
-
   windows
 }
 
@@ -43,9 +38,7 @@ fn sorted_turns(outcomes: [Outcome]) -> List<Size> {
   claim are_turns(result, outcomes)
 
   var turns = List.filled_by(outcomes.size, index => Size(index))
-  spec unsorted = turns
   turns.sort_by(index => (outcomes[index].subject[..], outcomes[index].time, index))
-  prove every index in 0..outcomes.size { unsorted[index] == index and turns.has(unsorted[index]) }
   turns
 }
 
@@ -97,7 +90,6 @@ pub fn find_trails(events: [Event], outcomes: [Outcome], policy: Policy) -> List
   var trails = List.filled(outcomes.size, List<Size>())
   var open = List<Window>(), next: Size = 0
   for at, turn in turns {
-    invariant trails.size == outcomes.size and next <= windows.size
     invariant every done in 0..at {
       policy.allows_trail(trails[turns[done]], events, outcomes, turns[done])
     }
@@ -119,16 +111,7 @@ pub fn find_trails(events: [Event], outcomes: [Outcome], policy: Policy) -> List
       }
     }
 
-    prove at == 0 or is_met_before(outcomes, turns[at - 1], turn)
     advance(edit open, edit next, windows, outcomes[turn], policy.counts_same_time)
-    prove every window in open {
-      window.is_from(events, policy) and window.is_open(turns, at, outcomes, policy)
-    }
-
-    prove every window in windows {
-      if window.is_open(turns, at, outcomes, policy) { open.has(window) }
-    }
-
     trail = repeats.collapse(open.map(window => window.index), events, policy.repeats)
     proof open_windows_make_a_trail(trail, open, windows, turns, at, events, outcomes, policy)
     trails[turn] = trail

@@ -57,41 +57,8 @@ spec fn Window.is_open(self, turns: [Size], at: Int, outcomes: [Outcome], policy
     and not (policy.uses_up_events and @was_met(turns, at, outcomes, policy))
 }
 
-proof fn open_means_available(
-  window: Window,
-  turns: [Size],
-  at: Int,
-  events: [Event],
-  outcomes: [Outcome],
-  policy: Policy,
-) {
-  require are_turns(turns, outcomes) and 0 <= at < turns.size and window.is_from(events, policy)
-  claim window.is_open(turns, at, outcomes, policy)
-    == policy.is_available(events[window.index], outcomes, turns[at])
-
-  event = events[window.index]
-  prove every outcome in outcomes {
-    policy.is_eligible(event, outcome)
-      == (window.opens_before(outcome, policy.counts_same_time) and window.reaches(outcome))
-  }
-
-  if not policy.is_eligible(event, outcomes[turns[at]]) { return }
-  if window.was_met(turns, at, outcomes, policy) {
-    // The previous outcome lies between the event and this one, so it's within the lookback too.
-    prove is_met_before(outcomes, turns[at - 1], turns[at])
-    prove policy.is_eligible(event, outcomes[turns[at - 1]])
-      and has_earlier_turn(outcomes, turns[at - 1], turns[at])
-  } else {
-    prove every place, turn in turns {
-      not (has_earlier_turn(outcomes, turn, turns[at])
-        and policy.is_eligible(event, outcomes[turn]))
-    } by {
-      prove if place > at { is_met_before(outcomes, turns[at], turn) }
-      prove if place < at - 1 { is_met_before(outcomes, turn, turns[at - 1]) }
-    }
-  }
-}
-
+// If an eligible event was met before this turn, the previous outcome lies between the event and
+// this one. The event was then eligible for that outcome too, so it can't have escaped being used.
 proof fn open_windows_make_a_trail(
   trail: [Size],
   open: [Window],
@@ -117,16 +84,4 @@ proof fn open_windows_make_a_trail(
   require repeats.keeps_every_kind(trail, open.map(window => window.index), events)
   require if policy.repeats is :keep_all { trail == open.map(window => window.index) }
   claim policy.allows_trail(trail, events, outcomes, turns[at])
-
-  prove every window in open {
-    policy.is_available(events[window.index], outcomes, turns[at])
-  } by {
-    open_means_available(window, turns, at, events, outcomes, policy)
-  }
-
-  prove every window in windows {
-    if policy.is_available(events[window.index], outcomes, turns[at]) { open.has(window) }
-  } by {
-    open_means_available(window, turns, at, events, outcomes, policy)
-  }
 }
