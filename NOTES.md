@@ -13,3 +13,11 @@
 4. No eligible event is left out of a trail, unless it was used up or collapsed as a repeat.
 5. Each credit is less than one unit away from the event's exact share by weight.
 6. A kind's total is what its events earned, so no rule's totals lose or invent any value.
+
+## Other rules that a user would notice
+- A split has a credit for every event in its trail, even one that earns 0.
+- Totals and comparisons list every kind in the policy's lookbacks, in that order, even one with no events.
+- A negative value is divided as the positive one would be, with the signs turned.
+- An outcome whose value is 0 or negative uses up events like any other.
+- Repeats are collapsed after lookbacks are applied, so an expired event neither hides its repeat nor breaks a run.
+- A bad lookback, half-life, position or weight of a kind is refused even if no trail would use it.
