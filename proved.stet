@@ -35,3 +35,22 @@ pub proof fn a_used_event_earns_nothing_further(history: History, rule: Rule, a:
     }
   }
 }
+
+// Credits are listed from the oldest event to the newest, and ties are in the caller's order.
+pub proof fn credits_are_oldest_first(history: History, rule: Rule, at: Size, a: Size, b: Size) {
+  require at < history.outcomes.size
+
+  claim if history.credit(rule) returns splits and a < b < splits[at].credits.size {
+    (older, newer) = (splits[at].credits[a].event, splits[at].credits[b].event)
+    history.events[older].time < history.events[newer].time
+      or (history.events[older].time == history.events[newer].time and older < newer)
+  }
+}
+
+pub proof fn no_event_takes_two_shares(history: History, rule: Rule, at: Size, a: Size, b: Size) {
+  require at < history.outcomes.size
+
+  claim if history.credit(rule) returns splits and a < b < splits[at].credits.size {
+    splits[at].credits[a].event != splits[at].credits[b].event
+  }
+}

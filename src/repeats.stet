@@ -1,5 +1,5 @@
 // Collapses the events in a trail that have the same kind.
-import ./records { Event }
+import ./records { Event, is_older, is_oldest_first }
 
 // Which of a trail's repeats to keep. A run is events of one kind with no other kind between them.
 pub type Repeats = keep_all | first_of_run | last_of_run | first_of_kind | last_of_kind
@@ -8,6 +8,7 @@ pub fn collapse(trail: [Size], events: [Event], repeats: Repeats) -> List<Size> 
   claim every index in result { trail.has(index) }
   claim keeps_every_kind(result, trail, events)
   claim if repeats is :keep_all { result == trail }
+  claim if is_oldest_first(trail, events) { is_oldest_first(result, events) }
 
   match repeats {
     :keep_all => trail
@@ -21,6 +22,7 @@ pub fn collapse(trail: [Size], events: [Event], repeats: Repeats) -> List<Size> 
 fn first_of_each_run(trail: [Size], events: [Event]) -> List<Size> {
   claim every index in result { trail.has(index) }
   claim keeps_every_kind(result, trail, events)
+  claim keeps_order(result, trail, events)
 
   var kept = List<Size>()
   for at, index in trail {
@@ -33,6 +35,7 @@ fn first_of_each_run(trail: [Size], events: [Event]) -> List<Size> {
 fn first_of_each_kind(trail: [Size], events: [Event]) -> List<Size> {
   claim every index in result { trail.has(index) }
   claim keeps_every_kind(result, trail, events)
+  claim keeps_order(result, trail, events)
 
   var kept = List<Size>(), seen = Set<Text>()
   for index in trail {
@@ -52,4 +55,16 @@ pub spec fn keeps_every_kind(kept: [Size], trail: [Size], events: [Event]) -> Bo
 
 pub spec fn has_kind(trail: [Size], kind: Str, events: [Event]) -> Bool {
   any index in trail { events.get(index) is some(event) and event.kind == kind }
+}
+
+// A trail is turned around to keep the last of its repeats, so either direction has to be kept.
+spec fn keeps_order(kept: [Size], trail: [Size], events: [Event]) -> Bool {
+  (if is_oldest_first(trail, events) { is_oldest_first(kept, events) })
+    and if is_newest_first(trail, events) { is_newest_first(kept, events) }
+}
+
+spec fn is_newest_first(trail: [Size], events: [Event]) -> Bool {
+  every j in 0..trail.size {
+    every i in 0..j { is_older(events, trail[j], trail[i]) }
+  }
 }

@@ -2,7 +2,7 @@
 part proofs/sweep
 
 import ./policy { Policy, has_earlier_turn }
-import ./records { Event, Outcome }
+import ./records { Event, Outcome, is_oldest_first }
 import ./repeats
 
 // An event, with its index in the caller's list and its kind's lookback.
@@ -55,7 +55,9 @@ fn advance(
 
   proved require are_in_order(windows) and next <= windows.size
   proved require every at in 0..next { windows[at].opens_before(outcome, counts_same_time) }
+  proved require are_in_order(open) and all_precede(open, windows[next..])
   claim next <= windows.size
+  claim are_in_order(open) and all_precede(open, windows[next..])
   claim every at, window in windows {
     (at < next) == window.opens_before(outcome, counts_same_time)
   }
@@ -83,6 +85,7 @@ fn advance(
 pub fn find_trails(events: [Event], outcomes: [Outcome], policy: Policy) -> List<List<Size>> {
   claim result.size == outcomes.size
   claim every turn, trail in result { policy.allows_trail(trail, events, outcomes, turn) }
+  claim every trail in result { is_oldest_first(trail, events) }
 
   windows = sorted_windows(events, policy)
   turns = sorted_turns(outcomes)
@@ -94,6 +97,8 @@ pub fn find_trails(events: [Event], outcomes: [Outcome], policy: Policy) -> List
       policy.allows_trail(trails[turns[done]], events, outcomes, turns[done])
     }
 
+    invariant every trail in trails { is_oldest_first(trail, events) }
+    invariant next <= windows.size and are_in_order(open) and all_precede(open, windows[next..])
     invariant every place, window in windows {
       (place < next) == window.was_met(turns, at, outcomes, policy)
     }

@@ -8,12 +8,20 @@ spec fn Window.is_from(self, events: [Event], policy: Policy) -> Bool {
     and policy.lookbacks.get(event.kind) == @lookback
 }
 
+spec fn Window.precedes(self, other: Window) -> Bool {
+  if @subject != other.subject { return @subject < other.subject }
+  @time < other.time or (@time == other.time and @index < other.index)
+}
+
 spec fn are_in_order(windows: [Window]) -> Bool {
   every j in 0..windows.size {
-    every i in 0..j {
-      windows[i].subject < windows[j].subject
-        or (windows[i].subject == windows[j].subject and windows[i].time <= windows[j].time)
-    }
+    every i in 0..j { windows[i].precedes(windows[j]) }
+  }
+}
+
+spec fn all_precede(earlier: [Window], later: [Window]) -> Bool {
+  every window in earlier {
+    every other in later { window.precedes(other) }
   }
 }
 
