@@ -1,5 +1,5 @@
 // The caller's choices about which events count toward an outcome.
-import ./records { Event, Outcome }
+import ./records { Event, Outcome, are_same_kind, is_older }
 import ./repeats { Repeats, has_kind }
 
 pub data Policy {
@@ -91,4 +91,56 @@ pub spec fn Policy.allows_trail(
         }
       }
     }
+}
+
+// Of the events that are available to it, the trail leaves out the repeats and no others.
+pub spec fn Policy.collapses_to(
+  self,
+  trail: [Size],
+  events: [Event],
+  outcomes: [Outcome],
+  turn: Int,
+) -> Bool {
+  every index, event in events {
+    if @is_available(event, outcomes, turn) {
+      (any kept in trail { kept == index }) != @is_repeat(index, events, outcomes, turn)
+    }
+  }
+}
+
+// Another available event of the same kind is preferred to this one.
+pub spec fn Policy.is_repeat(
+  self,
+  index: Int,
+  events: [Event],
+  outcomes: [Outcome],
+  turn: Int,
+) -> Bool {
+  any other, event in events {
+    @is_available(event, outcomes, turn)
+      and are_same_kind(events, index, other)
+      and match @repeats {
+        :keep_all => false
+        :first_of_run => @are_neighbors(other, index, events, outcomes, turn)
+        :last_of_run => @are_neighbors(index, other, events, outcomes, turn)
+        :first_of_kind => is_older(events, other, index)
+        :last_of_kind => is_older(events, index, other)
+      }
+  }
+}
+
+// Event `a` is older than event `b`, and no available event lies between them.
+pub spec fn Policy.are_neighbors(
+  self,
+  a: Int,
+  b: Int,
+  events: [Event],
+  outcomes: [Outcome],
+  turn: Int,
+) -> Bool {
+  is_older(events, a, b) and not any between, event in events {
+    @is_available(event, outcomes, turn)
+      and is_older(events, a, between)
+      and is_older(events, between, b)
+  }
 }

@@ -6,6 +6,10 @@ pub data Event { subject: Text, kind: Text, time: Moment }
 // A result to give credit for, such as a donation. Its value is in whole units, such as cents.
 pub data Outcome { subject: Text, time: Moment, value: Int }
 
+pub spec fn are_same_kind(events: [Event], a: Int, b: Int) -> Bool {
+  events.get(a) is some(first) and events.get(b) is some(second) and first.kind == second.kind
+}
+
 // Event `a` happened before event `b`, or at the same time and is listed first.
 pub spec fn is_older(events: [Event], a: Int, b: Int) -> Bool {
   events.get(a) is some(first)

@@ -1,5 +1,5 @@
 // Collapses the events in a trail that have the same kind.
-import ./records { Event, is_older, is_oldest_first }
+import ./records { Event, are_same_kind, is_older, is_oldest_first }
 
 // Which of a trail's repeats to keep. A run is events of one kind with no other kind between them.
 pub type Repeats = keep_all | first_of_run | last_of_run | first_of_kind | last_of_kind
@@ -8,7 +8,9 @@ pub fn collapse(trail: [Size], events: [Event], repeats: Repeats) -> List<Size> 
   claim every index in result { trail.has(index) }
   claim keeps_every_kind(result, trail, events)
   claim if repeats is :keep_all { result == trail }
-  claim if is_oldest_first(trail, events) { is_oldest_first(result, events) }
+  claim if is_oldest_first(trail, events) {
+    is_oldest_first(result, events) and drops_just_repeats(result, trail, events, repeats)
+  }
 
   match repeats {
     :keep_all => trail
@@ -23,6 +25,7 @@ fn first_of_each_run(trail: [Size], events: [Event]) -> List<Size> {
   claim every index in result { trail.has(index) }
   claim keeps_every_kind(result, trail, events)
   claim keeps_order(result, trail, events)
+  claim if has_no_event_twice(trail) { drops_just_repeats(result, trail, events, :first_of_run) }
 
   var kept = List<Size>()
   for at, index in trail {
@@ -36,6 +39,7 @@ fn first_of_each_kind(trail: [Size], events: [Event]) -> List<Size> {
   claim every index in result { trail.has(index) }
   claim keeps_every_kind(result, trail, events)
   claim keeps_order(result, trail, events)
+  claim if has_no_event_twice(trail) { drops_just_repeats(result, trail, events, :first_of_kind) }
 
   var kept = List<Size>(), seen = Set<Text>()
   for index in trail {
@@ -55,6 +59,34 @@ pub spec fn keeps_every_kind(kept: [Size], trail: [Size], events: [Event]) -> Bo
 
 pub spec fn has_kind(trail: [Size], kind: Str, events: [Event]) -> Bool {
   any index in trail { events.get(index) is some(event) and event.kind == kind }
+}
+
+pub spec fn drops_just_repeats(
+  kept: [Size],
+  trail: [Size],
+  events: [Event],
+  repeats: Repeats,
+) -> Bool {
+  every at, index in trail { kept.has(index) != is_repeat_at(at, trail, events, repeats) }
+}
+
+pub spec fn is_repeat_at(at: Int, trail: [Size], events: [Event], repeats: Repeats) -> Bool {
+  index = trail.get(at) else return false
+  any place, other in trail {
+    are_same_kind(events, index, other) and match repeats {
+      :keep_all => false
+      :first_of_run => place == at - 1
+      :last_of_run => place == at + 1
+      :first_of_kind => place < at
+      :last_of_kind => place > at
+    }
+  }
+}
+
+spec fn has_no_event_twice(trail: [Size]) -> Bool {
+  every j in 0..trail.size {
+    every i in 0..j { trail[i] != trail[j] }
+  }
 }
 
 // A trail is turned around to keep the last of its repeats, so either direction has to be kept.

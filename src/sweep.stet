@@ -2,7 +2,7 @@
 part proofs/sweep
 
 import ./policy { Policy, has_earlier_turn }
-import ./records { Event, Outcome, is_oldest_first }
+import ./records { Event, Outcome, is_older, is_oldest_first }
 import ./repeats
 
 // An event, with its index in the caller's list and its kind's lookback.
@@ -85,6 +85,7 @@ fn advance(
 pub fn find_trails(events: [Event], outcomes: [Outcome], policy: Policy) -> List<List<Size>> {
   claim result.size == outcomes.size
   claim every turn, trail in result { policy.allows_trail(trail, events, outcomes, turn) }
+  claim every turn, trail in result { policy.collapses_to(trail, events, outcomes, turn) }
   claim every trail in result { is_oldest_first(trail, events) }
 
   windows = sorted_windows(events, policy)
@@ -95,6 +96,7 @@ pub fn find_trails(events: [Event], outcomes: [Outcome], policy: Policy) -> List
   for at, turn in turns {
     invariant every done in 0..at {
       policy.allows_trail(trails[turns[done]], events, outcomes, turns[done])
+        and policy.collapses_to(trails[turns[done]], events, outcomes, turns[done])
     }
 
     invariant every trail in trails { is_oldest_first(trail, events) }
@@ -119,6 +121,14 @@ pub fn find_trails(events: [Event], outcomes: [Outcome], policy: Policy) -> List
     advance(edit open, edit next, windows, outcomes[turn], policy.counts_same_time)
     trail = repeats.collapse(open.map(window => window.index), events, policy.repeats)
     proof open_windows_make_a_trail(trail, open, windows, turns, at, events, outcomes, policy)
+    proof repeats_are_the_policys(
+      trail,
+      open.map(window => window.index),
+      events,
+      outcomes,
+      turn,
+      policy,
+    )
     trails[turn] = trail
     if policy.uses_up_events { open.clear() }
   }

@@ -92,4 +92,52 @@ proof fn open_windows_make_a_trail(
   require repeats.keeps_every_kind(trail, open.map(window => window.index), events)
   require if policy.repeats is :keep_all { trail == open.map(window => window.index) }
   claim policy.allows_trail(trail, events, outcomes, turns[at])
+  claim lists_available(open.map(window => window.index), events, outcomes, turns[at], policy)
+}
+
+spec fn lists_available(
+  found: [Size],
+  events: [Event],
+  outcomes: [Outcome],
+  turn: Int,
+  policy: Policy,
+) -> Bool {
+  (every index in found {
+    index < events.size and policy.is_available(events[index], outcomes, turn)
+  })
+    and every index, event in events {
+      if policy.is_available(event, outcomes, turn) {
+        any listed in found { listed == index }
+      }
+    }
+}
+
+// `collapse` goes by places in a list, and the policy by times. They agree if the list has all the
+// available events in order.
+proof fn repeats_are_the_policys(
+  trail: [Size],
+  found: [Size],
+  events: [Event],
+  outcomes: [Outcome],
+  turn: Int,
+  policy: Policy,
+) {
+  require lists_available(found, events, outcomes, turn, policy) and is_oldest_first(found, events)
+  require repeats.drops_just_repeats(trail, found, events, policy.repeats)
+  claim policy.collapses_to(trail, events, outcomes, turn)
+
+  prove every i, a in found {
+    every j, b in found { is_older(events, a, b) == (i < j) }
+  }
+
+  prove every i, a in found {
+    every j, b in found {
+      policy.are_neighbors(a, b, events, outcomes, turn) == (j == i + 1)
+    }
+  }
+
+  prove every at, index in found {
+    policy.is_repeat(index, events, outcomes, turn)
+      == repeats.is_repeat_at(at, found, events, policy.repeats)
+  }
 }
