@@ -64,6 +64,14 @@ pub fn History.credit(self, rule: Rule) -> List<Split> fails RuleError {
   // An outcome's credits and its unattributed part add up to its value, and only its trail earns.
   claim if succeeds { @is_divided_by(result) }
 
+  // Each credit is less than one unit from its exact share under the rule.
+  claim if succeeds {
+    every at, outcome in @outcomes {
+      weights = rules.weights_under(rule, @trails[at], @events, outcome, at)
+      result[at].is_fair(outcome.value, weights) and every weight in weights { weight >= 0 }
+    }
+  }
+
   // A valid rule is accepted. Only these two can also be refused for what they make of a trail.
   claim if rule is not (:position(_) | :custom(_)) { succeeds == rules.is_valid(rule, @events) }
 

@@ -1,6 +1,9 @@
 // The spec's promises, stated of the credits that a caller gets. They use none of the package's own
 // definitions, so that a mistake in one of those can't hide here too.
-import ./attribution { History, Rule }
+part src/proofs/shares
+
+import ./attribution { History, Positions, Rule }
+import ./src/rules
 
 pub proof fn credits_add_up_to_the_value(history: History, rule: Rule) {
   claim if history.credit(rule) returns splits {
@@ -52,5 +55,106 @@ pub proof fn no_event_takes_two_shares(history: History, rule: Rule, at: Size, a
 
   claim if history.credit(rule) returns splits and a < b < splits[at].credits.size {
     splits[at].credits[a].event != splits[at].credits[b].event
+  }
+}
+
+pub proof fn first_pays_the_oldest_event(history: History, at: Size) {
+  require at < history.outcomes.size
+
+  claim if history.credit(:first) returns splits {
+    every position, credit in splits[at].credits {
+      credit.amount == if position == 0 { history.outcomes[at].value } else { 0 }
+    }
+  }
+}
+
+pub proof fn last_pays_the_newest_event(history: History, at: Size) {
+  require at < history.outcomes.size
+
+  claim if history.credit(:last) returns splits {
+    every position, credit in splits[at].credits {
+      is_newest = position == history.trails[at].size - 1
+      credit.amount == if is_newest { history.outcomes[at].value } else { 0 }
+    }
+  }
+}
+
+// The amount is less than one unit from `value * weight / whole`.
+spec fn is_share(amount: Int, value: Int, weight: Int, whole: Int) -> Bool {
+  -whole < amount * whole - value * weight < whole
+}
+
+pub proof fn even_pays_all_alike(history: History, at: Size) {
+  require at < history.outcomes.size
+
+  claim if history.credit(:even) returns splits {
+    every credit in splits[at].credits {
+      is_share(credit.amount, history.outcomes[at].value, 1, history.trails[at].size)
+    }
+  }
+}
+
+// However long the middle is, the ends get their own shares, and it divides the rest evenly.
+pub proof fn position_pays_the_ends_and_the_middle(history: History, weights: Positions, at: Size) {
+  spec whole = weights.first + weights.middle + weights.last
+
+  require at < history.outcomes.size and history.trails[at].size > 2 and whole > 0
+
+  claim if history.credit(:position(weights)) returns splits {
+    (credits, value) = (splits[at].credits, history.outcomes[at].value)
+    is_share(credits[0].amount, value, weights.first, whole)
+      and is_share(credits[credits.size - 1].amount, value, weights.last, whole)
+      and every position in 1..credits.size - 1 {
+        is_share(credits[position].amount, value, weights.middle, whole * (credits.size - 2))
+      }
+  }
+
+  size = history.trails[at].size
+  listed = weights_of(history, :position(weights), at)
+  prove listed[0] == weights.first * (size - 2) and listed[size - 1] == weights.last * (size - 2)
+  prove every weight in listed[1..size - 1] { weight == weights.middle }
+  prove listed[1..size - 1].sum() == weights.middle * (size - 2)
+  prove listed.sum() == whole * (size - 2)
+  if history.credit(:position(weights)) returns splits {
+    (credits, value) = (splits[at].credits, history.outcomes[at].value)
+    a_common_factor_cancels(credits[0].amount, value, weights.first, whole, size - 2)
+    a_common_factor_cancels(credits[size - 1].amount, value, weights.last, whole, size - 2)
+    prove every position in 1..size - 1 {
+      is_share(credits[position].amount, value, weights.middle, listed.sum())
+    } by {
+      prove listed[position] == weights.middle
+    }
+  }
+}
+
+// No event is charged for a gift or paid for a refund, and none gets more than there is.
+pub proof fn a_credit_is_between_zero_and_the_value(history: History, rule: Rule, at: Size) {
+  require at < history.outcomes.size
+
+  claim if history.credit(rule) returns splits {
+    value = history.outcomes[at].value
+    every credit in splits[at].credits { min(value, 0) <= credit.amount <= max(value, 0) }
+  }
+
+  if history.credit(rule) returns splits {
+    (weights, value) = (weights_of(history, rule, at), history.outcomes[at].value)
+    prove every position, credit in splits[at].credits {
+      min(value, 0) <= credit.amount <= max(value, 0)
+    } by {
+      a_share_is_within_the_value(credit.amount, value, weights[position], weights.sum())
+    }
+  }
+}
+
+// However old a trail is, its events share the whole value.
+pub proof fn recency_leaves_nothing_unattributed(history: History, half_life: Duration, at: Size) {
+  require at < history.outcomes.size and history.trails[at].size > 0
+
+  claim if history.credit(:recency(half_life)) returns splits { splits[at].unattributed == 0 }
+
+  if history.credit(:recency(half_life)) returns _ {
+    weights = weights_of(history, :recency(half_life), at)
+    prove weights[weights.size - 1] > 0
+    prove weights.sum() > 0
   }
 }

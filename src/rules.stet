@@ -1,8 +1,8 @@
 // The ways to weigh the events in a trail. An event's share is in proportion to its weight.
-import ./records { Event, Outcome }
+import ./records { Event, Outcome, is_oldest_first }
 
 // The recency weight of a trail's newest event: 2^62, the largest power of two that fits in an Int.
-const newest_weight = F64(1 << 62)
+const newest_weight = 1 << 62
 
 pub type Rule =
   // The oldest event gets everything.
@@ -63,6 +63,45 @@ pub spec fn is_valid(rule: Rule, events: [Event]) -> Bool {
   }
 }
 
+// What the rule means: the weight of each event in the trail of `outcome`.
+pub spec fn weights_under(
+  rule: Rule,
+  trail: [Size],
+  events: [Event],
+  outcome: Outcome,
+  outcome_index: Size,
+) -> [Int] {
+  require trail.size <= Size.max_items() and every index in trail { index < events.size }
+
+  range_list(0, trail.size).map(position => {
+    event = events[trail[position]]
+    match rule {
+      :first => if position == 0 { 1 } else { 0 }
+      :last => if position == trail.size - 1 { 1 } else { 0 }
+      :even => 1
+      :position(positions) => positions.weight_at(position, trail.size)
+      // The code calls `decayed_weight` too, so only the tests say that it's right.
+      :recency(half_life) =>
+        decayed_weight(events[trail[trail.size - 1]].time - event.time, half_life)
+      :by_kind(weights) => weights.get(event.kind) else 0
+      :custom(weight_of) => weight_of(Step {
+        event,
+        outcome,
+        event_index: trail[position],
+        outcome_index,
+        position,
+        trail_size: trail.size,
+      })
+    }
+  })
+}
+
+spec fn Positions.weight_at(self, position: Int, size: Int) -> Int {
+  if size == 1 { return max(@first, @last) }
+  if 0 < position < size - 1 { return @middle }
+  (if position == 0 { @first } else { @last }) * max(size - 2, 1)
+}
+
 // Refuses a bad rule even if no trail would show its fault.
 pub fn check(rule: Rule, events: [Event]) fails RuleError {
   claim succeeds == is_valid(rule, events)
@@ -97,6 +136,11 @@ pub fn weigh(
   outcome_index: Size,
 ) -> List<Int> fails RuleError {
   proved require is_valid(rule, events)
+  proved require is_oldest_first(trail, events) and every index in trail { index < events.size }
+  claim if succeeds {
+    result == weights_under(rule, trail, events, outcome, outcome_index)
+  }
+
   claim if succeeds {
     result.size == trail.size and every weight in result { weight >= 0 }
   }
@@ -151,6 +195,11 @@ fn weigh_by_recency(half_life: Duration, times: [Moment]) -> List<Int> {
 }
 
 fn decayed_weight(age: Duration, half_life: Duration) -> Int {
+  claim result >= 0
+  claim if age == 0s { result > 0 }
+
+  if age == 0s { return newest_weight }
   halvings = F64(age.micros()) / F64(half_life.micros())
-  (newest_weight * (-halvings).exp2()).to_int(low: 0) else panic("a weight only shrinks with age")
+  (F64(newest_weight) * (-halvings).exp2()).to_int(low: 0)
+    else panic("a weight only shrinks with age")
 }

@@ -1,0 +1,20 @@
+// Steps for the promises in proved.stet about the size of a share. No promise is worded by them.
+part of proved
+
+spec fn weights_of(history: History, rule: Rule, at: Size) -> [Int] {
+  require at < history.outcomes.size
+
+  rules.weights_under(rule, history.trails[at], history.events, history.outcomes[at], at)
+}
+
+proof fn a_common_factor_cancels(amount: Int, value: Int, weight: Int, whole: Int, factor: Int) {
+  claim if factor > 0 and is_share(amount, value, weight * factor, whole * factor) {
+    is_share(amount, value, weight, whole)
+  }
+}
+
+proof fn a_share_is_within_the_value(amount: Int, value: Int, weight: Int, whole: Int) {
+  claim if 0 <= weight <= whole and is_share(amount, value, weight, whole) {
+    min(value, 0) <= amount <= max(value, 0)
+  }
+}
