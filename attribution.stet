@@ -90,8 +90,15 @@ pub fn History.totals(self, rule: Rule) -> Totals fails RuleError | TooLarge {
   // The totals account for all of the outcomes' value.
   claim if succeeds { result.total() == @outcomes.sum(outcome => outcome.value) }
 
-  // Each kind's total is what its events earned.
+  // Each of the policy's kinds has a total, which is what its events earned.
   claim if succeeds and @credit(rule) returns divided { result.sum_up(divided, @events) }
+  claim if succeeds { result.by_kind.keys() == @policy.lookbacks.keys() }
+
+  // It only refuses what `credit` does, and a total that doesn't fit.
+  claim if succeeds { @credit(rule) returns _ }
+  claim if @credit(rule) returns divided {
+    succeeds == totals.all_fit(divided, @events, @policy.lookbacks.keys())
+  }
 
   totals.add_up(@credit(rule), @events, @policy.lookbacks.keys())
 }

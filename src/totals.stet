@@ -31,15 +31,39 @@ spec fn earned(kind: Str, credits: [Credit], events: [Event]) -> Int {
   })
 }
 
+// Each kind's total fits in an Int, and so does the unattributed one.
+pub spec fn all_fit(splits: [Split], events: [Event], kinds: [Text]) -> Bool {
+  fits(splits.sum(split => split.unattributed)) and every kind in kinds {
+    fits(splits.sum(split => earned(kind, split.credits, events)))
+  }
+}
+
+spec fn fits(total: Int) -> Bool { Int.min_value() <= total <= Int.max_value() }
+
+pub spec fn are_distinct(kinds: [Text]) -> Bool {
+  every j in 0..kinds.size {
+    every i in 0..j { kinds[i] != kinds[j] }
+  }
+}
+
 // `kinds` has to include the kind of every event that has a credit.
 pub fn add_up(splits: [Split], events: [Event], kinds: [Text]) -> Totals fails TooLarge {
+  proved require are_distinct(kinds)
   claim if succeeds { result.sum_up(splits, events) }
   claim if succeeds { result.total() == splits.sum(split => split.total()) }
+  claim if succeeds { result.by_kind.keys() == kinds }
+  claim succeeds == all_fit(splits, events, kinds)
 
   // The sums are wide, so that only the final totals have to fit, whatever order they're added in.
   var sums = Map<Text, i128>(), unattributed: i128 = 0
-  for kind in kinds { sums[kind] = 0 }
+  for at, kind in kinds {
+    invariant sums.keys() == kinds[..at]
+
+    sums[kind] = 0
+  }
+
   for at, split in splits {
+    invariant sums.keys() == kinds
     invariant unattributed == splits[..at].sum(done => done.unattributed)
     invariant sums.entry_list().sum(entry => entry.value) + unattributed
       == splits[..at].sum(done => done.total())
@@ -55,8 +79,15 @@ pub fn add_up(splits: [Split], events: [Event], kinds: [Text]) -> Totals fails T
 
   var by_kind = Map<Text, Int>()
   entries = sums.entry_list()
+  prove entries.size == kinds.size and every at, kind in kinds {
+    entries[at].key == kind
+      and entries[at].value == splits.sum(split => earned(kind, split.credits, events))
+  }
+
   for at, entry in entries {
     invariant by_kind.entry_list().sum(done => done.value) == entries[..at].sum(done => done.value)
+    invariant by_kind.keys() == kinds[..at]
+    invariant every done in entries[..at] { fits(done.value) }
     invariant every later in at..entries.size { not by_kind.has(entries[later].key) }
 
     by_kind[entry.key] = narrowed(entry.value)
@@ -66,6 +97,7 @@ pub fn add_up(splits: [Split], events: [Event], kinds: [Text]) -> Totals fails T
 }
 
 fn add_credits(edit sums: Map<Text, i128>, credits: [Credit], events: [Event]) {
+  claim sums.keys() == (old sums).keys()
   claim sums.entry_list().sum(entry => entry.value)
     == (old sums).entry_list().sum(entry => entry.value) + credits.sum(credit => credit.amount)
   claim every kind: Text {
