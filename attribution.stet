@@ -105,6 +105,17 @@ pub fn History.totals(self, rule: Rule) -> Totals fails RuleError | TooLarge {
 
 // Shows what each kind would earn from the same trails under each of the rules.
 pub fn History.compare(self, candidates: [Rule]) -> Comparison fails RuleError | TooLarge {
+  claim if succeeds { result.has_shape(@policy.lookbacks.keys(), candidates.size) }
+
+  // Each column is what `totals` reports for that rule, and nothing is refused that it accepts.
+  claim if succeeds {
+    every at, rule in candidates {
+      @totals(rule) returns column and result.has_column(at, column)
+    }
+  }
+
+  claim if every rule in candidates { @totals(rule) returns _ } { succeeds }
+
   comparison.side_by_side(candidates.map(rule => @totals(rule)), @policy.lookbacks.keys())
 }
 
