@@ -72,7 +72,13 @@ pub fn History.credit(self, rule: Rule) -> List<Split> fails RuleError {
     }
   }
 
-  // A valid rule is accepted. Only these two can also be refused for what they make of a trail.
+  // A valid rule is accepted, unless it gives some event a weight that can't be used.
+  claim succeeds
+    == (rules.is_valid(rule, @events) and every at, outcome in @outcomes {
+      rules.are_usable(rules.weights_under(rule, @trails[at], @events, outcome, at))
+    })
+
+  // Only these two can do that.
   claim if rule is not (:position(_) | :custom(_)) { succeeds == rules.is_valid(rule, @events) }
 
   rules.check(rule, @events)

@@ -102,6 +102,10 @@ spec fn Positions.weight_at(self, position: Int, size: Int) -> Int {
   (if position == 0 { @first } else { @last }) * max(size - 2, 1)
 }
 
+pub spec fn are_usable(weights: [Int]) -> Bool {
+  every weight in weights { 0 <= weight <= Int.max_value() }
+}
+
 // Refuses a bad rule even if no trail would show its fault.
 pub fn check(rule: Rule, events: [Event]) fails RuleError {
   claim succeeds == is_valid(rule, events)
@@ -141,6 +145,7 @@ pub fn weigh(
     result == weights_under(rule, trail, events, outcome, outcome_index)
   }
 
+  claim succeeds == are_usable(weights_under(rule, trail, events, outcome, outcome_index))
   claim if succeeds {
     result.size == trail.size and every weight in result { weight >= 0 }
   }
