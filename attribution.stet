@@ -4,6 +4,9 @@
 
 pub module
 
+// A claim says nothing about a call that panics, so every index and sum has to be proved safe.
+must only panic explicitly
+
 import ./src/comparison
 import ./src/policy as policies
 import ./src/records
@@ -47,6 +50,7 @@ pub type History {
 // Finds each outcome's trail. The lists can be in any order, which only matters among equal times.
 pub fn link(take events: List<Event>, take outcomes: List<Outcome>, take policy: Policy) -> History
     fails PolicyError {
+  claim never panics
   claim succeeds == (old policy).covers(old events)
   claim if succeeds {
     result.events == old events and result.outcomes == old outcomes

@@ -37,9 +37,9 @@ pub spec fn Comparison.has_column(self, at: Int, column: Totals) -> Bool {
     and every kind, row in @by_kind { row.amounts.get(at) == column.by_kind.get(kind) }
 }
 
-// Each column has to have a total for each of the kinds.
 pub fn side_by_side(columns: [Totals], kinds: [Text]) -> Comparison {
   proved require are_distinct(kinds)
+  proved require every column in columns { column.by_kind.keys() == kinds }
   claim result.has_shape(kinds, columns.size)
   claim every at, column in columns { result.has_column(at, column) }
 

@@ -5,6 +5,7 @@ import ./records { Event, are_same_kind, is_older, is_oldest_first }
 pub type Repeats = keep_all | first_of_run | last_of_run | first_of_kind | last_of_kind
 
 pub fn collapse(trail: [Size], events: [Event], repeats: Repeats) -> List<Size> {
+  proved require every index in trail { index < events.size }
   claim every index in result { trail.has(index) }
   claim keeps_every_kind(result, trail, events)
   claim if repeats is :keep_all { result == trail }
@@ -22,6 +23,7 @@ pub fn collapse(trail: [Size], events: [Event], repeats: Repeats) -> List<Size> 
 }
 
 fn first_of_each_run(trail: [Size], events: [Event]) -> List<Size> {
+  proved require every index in trail { index < events.size }
   claim every index in result { trail.has(index) }
   claim keeps_every_kind(result, trail, events)
   claim keeps_order(result, trail, events)
@@ -36,6 +38,7 @@ fn first_of_each_run(trail: [Size], events: [Event]) -> List<Size> {
 }
 
 fn first_of_each_kind(trail: [Size], events: [Event]) -> List<Size> {
+  proved require every index in trail { index < events.size }
   claim every index in result { trail.has(index) }
   claim keeps_every_kind(result, trail, events)
   claim keeps_order(result, trail, events)

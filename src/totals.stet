@@ -46,9 +46,16 @@ pub spec fn are_distinct(kinds: [Text]) -> Bool {
   }
 }
 
-// `kinds` has to include the kind of every event that has a credit.
+// Every credit is for an event whose kind is one of `kinds`.
+pub spec fn are_listed(credits: [Credit], events: [Event], kinds: [Text]) -> Bool {
+  every credit in credits {
+    events.get(credit.event) is some(event) and any kind in kinds { kind == event.kind }
+  }
+}
+
 pub fn add_up(splits: [Split], events: [Event], kinds: [Text]) -> Totals fails TooLarge {
   proved require are_distinct(kinds)
+  proved require every split in splits { are_listed(split.credits, events, kinds) }
   claim if succeeds { result.sum_up(splits, events) }
   claim if succeeds { result.total() == splits.sum(split => split.total()) }
   claim if succeeds { result.by_kind.keys() == kinds }
@@ -97,6 +104,7 @@ pub fn add_up(splits: [Split], events: [Event], kinds: [Text]) -> Totals fails T
 }
 
 fn add_credits(edit sums: Map<Text, i128>, credits: [Credit], events: [Event]) {
+  proved require are_listed(credits, events, sums.keys())
   claim sums.keys() == (old sums).keys()
   claim sums.entry_list().sum(entry => entry.value)
     == (old sums).entry_list().sum(entry => entry.value) + credits.sum(credit => credit.amount)
@@ -106,10 +114,7 @@ fn add_credits(edit sums: Map<Text, i128>, credits: [Credit], events: [Event]) {
     }
   }
 
-  for credit in credits {
-    edit sum = sums.get(events[credit.event].kind) else panic("every event's kind is listed")
-    sum += credit.amount
-  }
+  for credit in credits { sums[events[credit.event].kind] += credit.amount }
 }
 
 fn narrowed(sum: i128) -> Int fails TooLarge { Int.of(sum) else fail TooLarge {} }
