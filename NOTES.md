@@ -11,7 +11,7 @@
 2. No event earns credit for an earlier outcome, another subject's outcome or one beyond its lookback.
 3. An event that was used up earns nothing further.
 4. No eligible event is left out of a trail, unless it was used up or collapsed as a repeat.
-5. Each credit is less than one unit away from the event's exact share by weight.
+5. Each credit is less than one unit away from the event's exact share by weight. Recency's weights are calculated in floating point, so there this holds while |value| × n² is at most 10^15, for a trail of n events. Beyond that, a credit may be off by up to |value| × n / 10^15 more.
 6. A kind's total is what its events earned, so no rule's totals lose or invent any value.
 
 ## Other rules that a user would notice
