@@ -1,5 +1,7 @@
 import attribution { Credit, Event, Positions, Rule, Split, Step, link }
+import big { Integer }
 import ./charity { call, gift, letter, usual }
+import ./exact
 
 const u_shape = Positions { first: 40, middle: 20, last: 40 }
 
@@ -104,6 +106,14 @@ test "a custom rule can give each event its own weight, which can't be negative"
   events = [call(9), letter(1)]
   expect amounts(events, 100, :custom(score(_, [9, 1]))) == [10, 90]
   expect amounts(events, 100, :custom(score(_, [9, -1]))) fails :negative_weight(-1)
+}
+
+type AnyWeight = Int where it >= 0
+
+test "any value is divided exactly by any weights" (value: Int, weights: List<AnyWeight>) {
+  scores = weights.map(weight => Int(weight))
+  expected = exact.divide(value, scores.map(weight => Integer.from_int(weight)))
+  expect amounts(letters(scores.size), value, :custom(score(_, scores))) == expected
 }
 
 fn is_the_second_gifts_call(step: Step) -> Int {

@@ -40,6 +40,29 @@ fn sum(weights: [Integer]) -> Integer {
   whole
 }
 
+// Rounds each share toward 0, and gives the spare units to the largest remainders, the earlier
+// event winning a tie. Nothing is earned if every weight is 0.
+pub fn divide(value: Int, weights: [Integer]) -> List<Int> {
+  whole = sum(weights)
+  if whole.is_zero() { return weights.map(_ => 0) }
+
+  parts = weights.map(weight => {
+    weight.mul_int(value).div_rem_truncated(whole) else panic("the whole isn't 0")
+  })
+
+  shares = parts.map(part => part.quotient.to_int() else panic("a share is within the value"))
+  spare = (value - shares.sum()).abs()
+  List.filled_by(parts.size, at => {
+    var ahead = 0
+    for other, rival in parts {
+      order = rival.remainder.abs().compare(parts[at].remainder.abs())
+      if order > 0 or (order == 0 and other < at) { ahead += 1 }
+    }
+
+    if ahead < spare { shares[at] + value.sign() } else { shares[at] }
+  })
+}
+
 // How many units each amount is above its exact share. Some weight has to be positive.
 pub fn errors(amounts: [Int], value: Int, weights: [Integer]) -> List<F64> {
   whole = sum(weights)

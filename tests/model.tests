@@ -1,6 +1,8 @@
 // Compares the package with a slow version that's written from the spec's words.
-import attribution { Event, Outcome, Policy, Positions, Repeats, Rule, Step, link }
-import ./charity { day }
+import attribution { Event, Outcome, Policy, Positions, Repeats, Rule, Split, Step, link }
+import big { Integer }
+import ./charity { day, gift }
+import ./exact
 
 // There are few of each, so that ties and repeats are common.
 type Donor = ann | bob
@@ -82,7 +84,29 @@ test "trails match the model" (sample: Sample) {
   expect link(model.events, model.outcomes, model.policy).trails == model.trails()
 }
 
-type Weighting = first | last | even | position | recency | by_kind | rising
+// Small weights make ties common, and large ones try the arithmetic.
+type SmallWeight = Int where 0 <= it <= 5
+
+// Positions can still scale this for any trail here.
+type LargeWeight = Int where 0 <= it <= 1 << 48
+type Weight = small(SmallWeight) | large(LargeWeight)
+type Minutes = Int where 1 <= it <= 100_000
+
+fn Weight.number(self) -> Int {
+  match self {
+    :small(number) => number
+    :large(number) => number
+  }
+}
+
+type Weighting =
+  | first
+  | last
+  | even
+  | position(Weight, Weight, Weight)
+  | recency(Minutes)
+  | by_kind([Weight; 3])
+  | rising
 
 fn rising(step: Step) -> Int { step.position }
 
@@ -91,56 +115,85 @@ fn Weighting.rule(self) -> Rule {
     :first => :first
     :last => :last
     :even => :even
-    :position => :position(Positions { first: 5, middle: 2, last: 3 })
-    :recency => :recency(48h)
-    :by_kind => :by_kind(Map.of_pairs([("letter", 1), ("call", 4), ("visit", 0)]))
+    :position(first, middle, last) =>
+      :position(Positions { first: first.number(), middle: middle.number(), last: last.number() })
+    :recency(minutes) => :recency(1m * minutes)
+    :by_kind(weights) =>
+      :by_kind(Map.of(Kind.all, kind => (kind.name, weights[Int(kind)].number())))
     :rising => :custom(rising)
   }
 }
 
-fn Weighting.weight(self, trail: [Event], at: Size, outcome: Outcome) -> F64 {
-  is_last = at == trail.size - 1
+fn Weighting.weights(self, trail: [Event]) -> List<Integer> {
   match self {
-    :first => if at == 0 { 1.0 } else { 0.0 }
-    :last => if is_last { 1.0 } else { 0.0 }
-    :even => 1.0
-    :position => if at == 0 { 0.5 } else if is_last { 0.3 } else { 0.2 / F64(trail.size - 2) }
-    :recency => F64(0.5).pow((outcome.time - trail[at].time).float_seconds() / 48h.float_seconds())
-    :by_kind => match trail[at].kind {
-      "letter" => 1.0
-      "call" => 4.0
-      else => 0.0
+    :first => weights_by(trail.size, at => if at == 0 { 1 } else { 0 })
+    :last => Weighting.first.weights(trail).reversed()
+    :even => weights_by(trail.size, _ => 1)
+    :position(first, middle, last) => {
+      position_weights(first.number(), middle.number(), last.number(), trail.size)
     }
-    :rising => F64(at)
+    :recency(minutes) => exact.recency_weights(trail.map(event => event.time), 1m * minutes)
+    :by_kind(weights) => weights_by(trail.size, at => {
+      weights[Int(Kind.from_name(trail[at].kind) else panic("it came from a Kind"))].number()
+    })
+    :rising => weights_by(trail.size, at => at)
   }
 }
 
-test "credits add up, and each is less than a unit from the model's share" (
+fn weights_by(size: Size, weight_at: fn(Int) -> Int) -> List<Integer> {
+  List.filled_by(size, at => Integer.from_int(weight_at(at)))
+}
+
+// Each of the three weights is cut into as many pieces as the middle has events.
+fn position_weights(first: Int, middle: Int, last: Int, size: Size) -> List<Integer> {
+  pieces = max(size - 2, 1)
+  List.filled_by(size, at => {
+    if 0 < at < size - 1 { return Integer.from_int(middle) }
+    ends = (if at == 0 { first } else { 0 }) + (if at == size - 1 { last } else { 0 })
+    Integer.from_int(ends).mul_int(pieces)
+  })
+}
+
+test "credits match the model, down to who gets a spare unit" (
   sample: Sample,
   weighting: Weighting,
 ) {
   model = Model.of(sample)
   splits = link(model.events, model.outcomes, model.policy).credit(weighting.rule())
   for turn, trail in model.trails() {
-    (outcome, split) = (model.outcomes[turn], splits[turn])
+    expect splits[turn].credits.map(credit => credit.event) == trail
     events = trail.map(index => model.events[index])
-    weights = List.filled_by(events.size, at => weighting.weight(events, at, outcome))
-    whole = weights.sum()
-
-    expect split.credits.map(credit => credit.event) == trail
-    expect split.credits.sum(credit => credit.amount) + split.unattributed == outcome.value
-    expect split.unattributed == if whole == 0.0 { outcome.value } else { 0 }
-    for at, credit in split.credits {
-      share = if whole == 0.0 { 0.0 } else { F64(outcome.value) * weights[at] / whole }
-      expect (F64(credit.amount) - share).abs() < 1.0
-    }
+    expect_split(splits[turn], events, model.outcomes[turn].value, weighting)
   }
 }
 
-test "totals and comparisons agree with the credits" (sample: Sample) {
+// Most of a Sample's trails are short. Here every event is in the one trail.
+test "a full trail's credits match the model, for any value" (
+  events: List<(Kind, Day)>,
+  value: Int,
+  weighting: Weighting,
+) {
+  listed = events.map(((kind, on)) => Event { subject: "Ann", kind: kind.name, time: day(on) })
+  policy = Policy { lookbacks: Map.of(Kind.all, kind => (kind.name, 24h * 10)) }
+  split = link(listed, [gift(10, value)], policy).credit(weighting.rule())[0]
+  expect_split(split, listed.sorted_by(event => event.time), value, weighting)
+}
+
+fn expect_split(split: Split, trail: [Event], value: Int, weighting: Weighting) {
+  (amounts, weights) = (split.credits.map(credit => credit.amount), weighting.weights(trail))
+  expect amounts.sum() + split.unattributed == value
+  expect split.unattributed == if weights.all(weight => weight.is_zero()) { value } else { 0 }
+  if weighting is :recency(minutes) {
+    exact.expect_recency(amounts, value, trail.map(event => event.time), 1m * minutes)
+  } else {
+    expect amounts == exact.divide(value, weights)
+  }
+}
+
+test "totals and comparisons agree with the credits" (sample: Sample, weightings: List<Weighting>) {
   model = Model.of(sample)
   history = link(model.events, model.outcomes, model.policy)
-  rules = Weighting.all.map(weighting => weighting.rule())
+  rules = weightings.map(weighting => weighting.rule())
   comparison = history.compare(rules)
   for column, rule in rules {
     (splits, totals) = (history.credit(rule), history.totals(rule))
