@@ -1,5 +1,5 @@
-// The spec's promises, stated of the credits that a caller gets. They use none of the package's own
-// definitions, so that a mistake in one of those can't hide here too.
+// The package's promises, stated of the credits that a caller gets. Their claims use none of its
+// own definitions, so that a mistake in one of those can't hide here too.
 part src/proofs/shares
 
 import ./attribution { History, Positions, Rule }
@@ -35,6 +35,36 @@ pub proof fn a_used_event_earns_nothing_further(history: History, rule: Rule, a:
   claim if history.credit(rule) returns splits {
     every credit in splits[a].credits {
       every other in splits[b].credits { credit.event != other.event }
+    }
+  }
+}
+
+spec fn may_earn(history: History, index: Size, at: Size) -> Bool {
+  history.events.get(index) is some(event)
+    and history.outcomes.get(at) is some(outcome)
+    and event.subject == outcome.subject
+    and (event.time < outcome.time
+      or (event.time == outcome.time and history.policy.counts_same_time))
+    and history.policy.lookbacks.get(event.kind) is some(lookback)
+    and outcome.time - event.time <= lookback
+}
+
+// An eligible event has a credit, unless another outcome came first and used it up, or another
+// event of its kind stands in for it.
+pub proof fn no_eligible_event_is_left_out(history: History, rule: Rule, at: Size, index: Size) {
+  require may_earn(history, index, at)
+
+  spec is_used_up = history.policy.uses_up_events and any other, rival in history.outcomes {
+    may_earn(history, index, other)
+      and (rival.time < history.outcomes[at].time
+        or (rival.time == history.outcomes[at].time and other < at))
+  }
+
+  claim if history.credit(rule) returns splits and not is_used_up {
+    any credit in splits[at].credits {
+      credit.event == index
+        or (history.policy.repeats is not :keep_all
+          and history.events[credit.event].kind == history.events[index].kind)
     }
   }
 }

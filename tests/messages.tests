@@ -1,0 +1,30 @@
+import attribution { Policy, Positions, Rule, link }
+import ./charity { call, gift, letter, usual }
+
+// What a caller would print if two of the largest gifts can't be totaled over four events.
+fn refusal(policy: Policy, rule: Rule) -> Text {
+  events = [letter(1), letter(2), letter(3), call(4)]
+  gifts = List.filled(2, gift(5, Int.max_value()))
+  _ = (link(events, gifts, policy).totals(rule)) catch problem { return "{problem}" }
+  "accepted"
+}
+
+test "a refused policy names the kind that's at fault" {
+  expect refusal(Policy { lookbacks: Map.of_pairs([("letter", 1h)]) }, :even)
+    == "the kind call has no lookback"
+  expect refusal(Policy { lookbacks: Map.of_pairs([("letter", 1h), ("call", -1h)]) }, :even)
+    == "the lookback of call is negative"
+}
+
+test "a refused rule names the setting that's at fault" {
+  expect refusal(usual, :by_kind(Map.of_pairs([("letter", 1)]))) == "the kind call has no weight"
+  expect refusal(usual, :recency(-2s)) == "the half-life -2s isn't positive"
+  expect refusal(usual, :position(Positions { first: 1, middle: -2, last: 3 }))
+    == "the weight -2 is negative"
+  expect refusal(usual, :position(Positions { first: (1 << 62) - 1, middle: 0, last: 1 << 62 }))
+    == "the weight 4611686018427387904 is too large for so long a trail"
+}
+
+test "a refused total says that it's too large" {
+  expect refusal(usual, :last) == "the amounts add up to more than 64 bits can hold"
+}
