@@ -82,7 +82,7 @@ pub fn History.credit(self, rule: Rule) -> List<Split> fails RuleError {
       rules.are_usable(rules.weights_under(rule, @trails[at], @events, outcome, at))
     })
 
-  // Only these two can do that.
+  // Only these two rules can be valid and still give such a weight.
   claim if rule is not (:position(_) | :custom(_)) { succeeds == rules.is_valid(rule, @events) }
 
   rules.check(rule, @events)

@@ -139,6 +139,7 @@ pub proof fn position_pays_the_ends_and_the_middle(history: History, weights: Po
       }
   }
 
+  // The code multiplies the ends by the size of the middle, which multiplies the whole by it too.
   size = history.trails[at].size
   listed = weights_of(history, :position(weights), at)
   prove listed[0] == weights.first * (size - 2) and listed[size - 1] == weights.last * (size - 2)
@@ -181,10 +182,4 @@ pub proof fn recency_leaves_nothing_unattributed(history: History, half_life: Du
   require at < history.outcomes.size and history.trails[at].size > 0
 
   claim if history.credit(:recency(half_life)) returns splits { splits[at].unattributed == 0 }
-
-  if history.credit(:recency(half_life)) returns _ {
-    weights = weights_of(history, :recency(half_life), at)
-    prove weights[weights.size - 1] > 0
-    prove weights.sum() > 0
-  }
 }

@@ -2,7 +2,7 @@
 part proofs/sweep
 
 import ./policy { Policy, has_earlier_turn }
-import ./records { Event, Outcome, is_older, is_oldest_first }
+import ./records { Event, Outcome, is_oldest_first }
 import ./repeats
 
 // An event, with its index in the caller's list and its kind's lookback.

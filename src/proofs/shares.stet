@@ -8,9 +8,8 @@ spec fn weights_of(history: History, rule: Rule, at: Size) -> [Int] {
 }
 
 proof fn a_common_factor_cancels(amount: Int, value: Int, weight: Int, whole: Int, factor: Int) {
-  claim if factor > 0 and is_share(amount, value, weight * factor, whole * factor) {
-    is_share(amount, value, weight, whole)
-  }
+  require factor > 0 and is_share(amount, value, weight * factor, whole * factor)
+  claim is_share(amount, value, weight, whole)
 }
 
 proof fn a_share_is_within_the_value(amount: Int, value: Int, weight: Int, whole: Int) {

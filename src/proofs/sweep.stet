@@ -125,19 +125,4 @@ proof fn repeats_are_the_policys(
   require lists_available(found, events, outcomes, turn, policy) and is_oldest_first(found, events)
   require repeats.drops_just_repeats(trail, found, events, policy.repeats)
   claim policy.collapses_to(trail, events, outcomes, turn)
-
-  prove every i, a in found {
-    every j, b in found { is_older(events, a, b) == (i < j) }
-  }
-
-  prove every i, a in found {
-    every j, b in found {
-      policy.are_neighbors(a, b, events, outcomes, turn) == (j == i + 1)
-    }
-  }
-
-  prove every at, index in found {
-    policy.is_repeat(index, events, outcomes, turn)
-      == repeats.is_repeat_at(at, found, events, policy.repeats)
-  }
 }
