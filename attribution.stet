@@ -71,15 +71,16 @@ pub fn History.credit(self, rule: Rule) -> List<Split> fails RuleError {
   // Each credit is less than one unit from its exact share under the rule.
   claim if succeeds {
     every at, outcome in @outcomes {
-      weights = rules.weights_under(rule, @trails[at], @events, outcome, at)
-      result[at].is_fair(outcome.value, weights) and every weight in weights { weight >= 0 }
+      rules.weigh(rule, @trails[at], @events, outcome, at) returns weights
+        and rules.gives(rule, weights, @trails[at], @events)
+        and result[at].is_fair(outcome.value, weights)
     }
   }
 
   // A valid rule is accepted, unless it gives some event a weight that can't be used.
   claim succeeds
     == (rules.is_valid(rule, @events) and every at, outcome in @outcomes {
-      rules.are_usable(rules.weights_under(rule, @trails[at], @events, outcome, at))
+      rules.weigh(rule, @trails[at], @events, outcome, at) returns _
     })
 
   // Only these two rules can be valid and still give such a weight.

@@ -2,7 +2,7 @@
 // own definitions, so that a mistake in one of those can't hide here too.
 part src/proofs/shares
 
-import ./attribution { History, Positions, Rule }
+import ./attribution { History, Positions, Rule, Split, Step }
 import ./src/rules
 
 pub proof fn credits_add_up_to_the_value(history: History, rule: Rule) {
@@ -141,12 +141,18 @@ pub proof fn position_pays_the_ends_and_the_middle(history: History, weights: Po
 
   // The code multiplies the ends by the size of the middle, which multiplies the whole by it too.
   size = history.trails[at].size
-  listed = weights_of(history, :position(weights), at)
-  prove listed[0] == weights.first * (size - 2) and listed[size - 1] == weights.last * (size - 2)
-  prove every weight in listed[1..size - 1] { weight == weights.middle }
-  prove listed[1..size - 1].sum() == weights.middle * (size - 2)
-  prove listed.sum() == whole * (size - 2)
-  if history.credit(:position(weights)) returns splits {
+  if history.credit(:position(weights)) returns splits
+      and rules.weigh(
+        :position(weights),
+        history.trails[at],
+        history.events,
+        history.outcomes[at],
+        at,
+      ) returns listed {
+    prove listed[0] == weights.first * (size - 2) and listed[size - 1] == weights.last * (size - 2)
+    prove every weight in listed[1..size - 1] { weight == weights.middle }
+    prove listed[1..size - 1].sum() == weights.middle * (size - 2)
+    prove listed.sum() == whole * (size - 2)
     (credits, value) = (splits[at].credits, history.outcomes[at].value)
     a_common_factor_cancels(credits[0].amount, value, weights.first, whole, size - 2)
     a_common_factor_cancels(credits[size - 1].amount, value, weights.last, whole, size - 2)
@@ -167,8 +173,15 @@ pub proof fn a_credit_is_between_zero_and_the_value(history: History, rule: Rule
     every credit in splits[at].credits { min(value, 0) <= credit.amount <= max(value, 0) }
   }
 
-  if history.credit(rule) returns splits {
-    (weights, value) = (weights_of(history, rule, at), history.outcomes[at].value)
+  if history.credit(rule) returns splits
+      and rules.weigh(
+        rule,
+        history.trails[at],
+        history.events,
+        history.outcomes[at],
+        at,
+      ) returns weights {
+    value = history.outcomes[at].value
     prove every position, credit in splits[at].credits {
       min(value, 0) <= credit.amount <= max(value, 0)
     } by {
@@ -183,3 +196,11 @@ pub proof fn recency_leaves_nothing_unattributed(history: History, half_life: Du
 
   claim if history.credit(:recency(half_life)) returns splits { splits[at].unattributed == 0 }
 }
+
+// A caller's release proves claims again, with that caller's own rules. This has them proved for
+// one that may panic, as README.md's example does if a score is missing.
+pub fn credit_by_scores(history: History, scores: List<Int>) -> List<Split> {
+  history.credit(:custom(score(_, scores)))
+}
+
+fn score(step: Step, scores: List<Int>) -> Int { scores[step.event_index] }

@@ -63,47 +63,31 @@ pub spec fn is_valid(rule: Rule, events: [Event]) -> Bool {
   }
 }
 
-// What the rule means: the weight of each event in the trail of `outcome`.
-pub spec fn weights_under(
-  rule: Rule,
-  trail: [Size],
-  events: [Event],
-  outcome: Outcome,
-  outcome_index: Size,
-) -> [Int] {
+// What the rule means: `weights` has the weight of each event in the trail.
+pub spec fn gives(rule: Rule, weights: [Int], trail: [Size], events: [Event]) -> Bool {
   require trail.size <= Size.max_items() and every index in trail { index < events.size }
 
-  range_list(0, trail.size).map(position => {
-    event = events[trail[position]]
-    match rule {
-      :first => if position == 0 { 1 } else { 0 }
-      :last => if position == trail.size - 1 { 1 } else { 0 }
-      :even => 1
-      :position(positions) => positions.weight_at(position, trail.size)
+  weights.size == trail.size and every position, weight in weights {
+    (event, newest) = (events[trail[position]], events[trail[trail.size - 1]])
+    weight >= 0 and match rule {
+      :first => weight == if position == 0 { 1 } else { 0 }
+      :last => weight == if position == trail.size - 1 { 1 } else { 0 }
+      :even => weight == 1
+      :position(positions) => weight == positions.weight_at(position, trail.size)
       // The code calls `decayed_weight` too, so only the tests say that it's right.
-      :recency(half_life) =>
-        decayed_weight(events[trail[trail.size - 1]].time - event.time, half_life)
-      :by_kind(weights) => weights.get(event.kind) else 0
-      :custom(weight_of) => weight_of(Step {
-        event,
-        outcome,
-        event_index: trail[position],
-        outcome_index,
-        position,
-        trail_size: trail.size,
-      })
+      :recency(half_life) => decayed_weight(newest.time - event.time, half_life) == weight
+      :by_kind(by_kind) => by_kind.get(event.kind) == weight
+      // `weigh` claims these itself. If a spec function called the caller's function, then that
+      // caller's release would have to prove that it never panics.
+      :custom(_) => true
     }
-  })
+  }
 }
 
 spec fn Positions.weight_at(self, position: Int, size: Int) -> Int {
   if size == 1 { return max(@first, @last) }
   if 0 < position < size - 1 { return @middle }
   (if position == 0 { @first } else { @last }) * max(size - 2, 1)
-}
-
-pub spec fn are_usable(weights: [Int]) -> Bool {
-  every weight in weights { 0 <= weight <= Int.max_value() }
 }
 
 // Refuses a bad rule even if no trail would show its fault.
@@ -141,13 +125,41 @@ pub fn weigh(
 ) -> List<Int> fails RuleError {
   proved require is_valid(rule, events)
   proved require is_oldest_first(trail, events) and every index in trail { index < events.size }
-  claim if succeeds {
-    result == weights_under(rule, trail, events, outcome, outcome_index)
-  }
+  claim if succeeds { gives(rule, result, trail, events) }
 
-  claim succeeds == are_usable(weights_under(rule, trail, events, outcome, outcome_index))
   claim if succeeds {
     result.size == trail.size and every weight in result { weight >= 0 }
+  }
+
+  claim if succeeds and rule is :custom(weight_of) {
+    every position, weight in result {
+      weight == weight_of(Step {
+        event: events[trail[position]],
+        outcome,
+        event_index: trail[position],
+        outcome_index,
+        position,
+        trail_size: trail.size,
+      })
+    }
+  }
+
+  // A valid rule is only refused for a weight that's too large for an Int, or negative.
+  claim succeeds == match rule {
+    :first | :last | :even | :recency(_) | :by_kind(_) => true
+    :position(positions) => every position in 0..trail.size {
+      positions.weight_at(position, trail.size) <= Int.max_value()
+    }
+    :custom(weight_of) => every position, event_index in trail {
+      0 <= weight_of(Step {
+        event: events[event_index],
+        outcome,
+        event_index,
+        outcome_index,
+        position,
+        trail_size: trail.size,
+      })
+    }
   }
 
   match rule {
@@ -196,15 +208,17 @@ fn scaled(weight: Int, factor: Int) -> Int fails RuleError {
 // outcome, but an old trail's weights can't all round to 0.
 fn weigh_by_recency(half_life: Duration, times: [Moment]) -> List<Int> {
   newest = times.max() else return []
-  times.map(time => decayed_weight(newest - time, half_life))
+  times.map(time => {
+    decayed_weight(newest - time, half_life) else panic("a weight only shrinks with age")
+  })
 }
 
-fn decayed_weight(age: Duration, half_life: Duration) -> Int {
-  claim result >= 0
-  claim if age == 0s { result > 0 }
+// Returns none if the weight doesn't fit in an Int. It mustn't panic, since `gives` calls it.
+fn decayed_weight(age: Duration, half_life: Duration) -> Int? {
+  claim if result is some(weight) { weight >= 0 }
+  claim if age == 0s { result is some(weight) and weight > 0 }
 
   if age == 0s { return newest_weight }
   halvings = F64(age.micros()) / F64(half_life.micros())
   (F64(newest_weight) * (-halvings).exp2()).to_int(low: 0)
-    else panic("a weight only shrinks with age")
 }

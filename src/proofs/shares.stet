@@ -1,12 +1,6 @@
 // Steps for the promises in proved.stet about the size of a share. No promise is worded by them.
 part of proved
 
-spec fn weights_of(history: History, rule: Rule, at: Size) -> [Int] {
-  require at < history.outcomes.size
-
-  rules.weights_under(rule, history.trails[at], history.events, history.outcomes[at], at)
-}
-
 proof fn a_common_factor_cancels(amount: Int, value: Int, weight: Int, whole: Int, factor: Int) {
   require factor > 0 and is_share(amount, value, weight * factor, whole * factor)
   claim is_share(amount, value, weight, whole)
