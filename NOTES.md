@@ -13,6 +13,9 @@
 4. No eligible event is left out of a trail, unless it was used up or collapsed as a repeat.
 5. Each credit is less than one unit away from the event's exact share by weight. Recency's weights are calculated in floating point, so there this holds while |value| × n² is at most 10^15, for a trail of n events. Beyond that, a credit may be off by up to |value| × n / 10^15 more.
 6. A kind's total is what its events earned, so no rule's totals lose or invent any value.
+7. A trail is oldest first, and has no event twice.
+8. Each credit is between 0 and its outcome's value.
+9. Each column of a comparison is that rule's totals.
 
 ## Other rules that a user would notice
 - A split has a credit for every event in its trail, even one that earns 0.

@@ -65,6 +65,8 @@ fn score(step: attribution.Step, scores: List<Int>) -> Int { scores[step.event_i
 
 If a trail is empty, or all its weights are 0, the whole value is unattributed. Otherwise each share is rounded toward 0, and the spare units go to the largest remainders, the earlier event winning a tie. That favors early events when values are tiny, so use small units: cents, or 1,000,000 for each outcome if you're only counting them.
 
+Recency's weights are calculated in floating point. In a trail of n events, each credit is still less than one unit from its exact share while |value| × n² is at most 10^15, such as 10^13 among 10 events. Beyond that it may be off by up to |value| × n / 10^15 more. Remainders that close to a tie may be settled either way, but the credits always add up exactly.
+
 ## What's refused
 - `link` fails with a `PolicyError` if an event's kind has no lookback, or a lookback is negative.
 - A rule fails with a `RuleError` if a weight is negative, an event's kind has no weight, a half-life isn't positive, or the weight of an end times the size of a trail's middle doesn't fit in an Int.
@@ -74,13 +76,35 @@ If a trail is empty, or all its weights are 0, the whole value is unattributed. 
 Linking a million events to 200,000 outcomes takes about a second, and under 200 MB. After a sort, the time goes by the number of events in all trails before repeats are collapsed. So a single subject with n events and m outcomes inside one lookback costs n × m, unless events are used up.
 
 ## What's proved
-These hold for every call that returns:
-- An outcome's credits and its unattributed part add up exactly to its value.
+These hold for every call that returns. proved.stet states the main ones in a caller's terms.
+
+**Trails**
 - No event earns credit for an earlier outcome, another subject's outcome or one beyond its lookback.
 - If events are used up, no two outcomes credit the same one.
-- A trail has every eligible event that wasn't used up, or if repeats are collapsed, at least one of each kind.
-- Each credit is less than one unit from its exact share, given the weights. Working out each rule's weights is only tested, and those for recency are calculated in floating point.
-- Each total that `totals` reports is what that kind's events earned. With the unattributed total, they add up to the value of all outcomes.
-- `link` refuses just what's listed above. So does `credit`, though for `:position` and `:custom` that's only tested.
+- A trail has every eligible event that wasn't used up, apart from just the repeats that the policy collapses.
+- A trail is oldest first, with ties in your order, and no event takes two shares of one outcome.
 
-The rest is only tested, by examples and against a slow model: that a trail is in order and has no event twice, which repeats are kept, who gets a spare unit, when a total is too large, and comparisons. Indexes and arithmetic that aren't proved safe are checked at run time.
+**Credits**
+- An outcome's credits and its unattributed part add up exactly to its value, and each credit is between 0 and that value.
+- `:first` pays the whole value to the oldest event, and `:last` to the newest.
+- Under `:even`, `:position`, `:by_kind` and `:custom`, each credit is less than one unit from its exact share by the weights in the table above.
+- Under `:recency`, that holds of the weights that were calculated from the events' ages. That they halve with each half-life is only tested.
+- A value is only unattributed if its trail is empty or all its weights are 0. Under `:recency`, it has to be empty.
+
+**Totals and comparisons**
+- `totals` lists every kind in the policy, in order, with what its events earned. With the unattributed total, they add up to the value of all outcomes.
+- `compare` has a column for each rule, which is what `totals` reports for it. A row's `spread()` is its highest amount less its lowest.
+
+**Refusals and panics**
+- `link`, `credit`, `totals` and `compare` refuse just what's listed above.
+- `link` never panics, unless memory runs out, and no index or lookup in the package can fail.
+
+The proofs take Stet's standard library as correct.
+
+## What isn't
+These are only tested:
+- Who gets a spare unit, and that a negative value is divided as the positive one would be. Generated values and weights are compared with an exact model.
+- Recency's weights, and the limits on their error that are given above. They're compared with a 128-bit model at those limits, at the largest values, and for half-lives from a microsecond to the longest.
+- Which error a refusal gives, and its words.
+
+Two things are checked at run time, and would panic: that a recency weight fits in an Int, and that a running total fits in 128 bits. If your custom function panics, so does the call that uses it.
