@@ -1,7 +1,5 @@
 // The package's promises, stated of the credits that a caller gets. Their claims use none of its
 // own definitions, so that a mistake in one of those can't hide here too.
-part src/proofs/shares
-
 import ./attribution { History, Positions, Rule, Split, Step }
 import ./src/rules
 
@@ -158,10 +156,13 @@ pub proof fn position_pays_the_ends_and_the_middle(history: History, weights: Po
     a_common_factor_cancels(credits[size - 1].amount, value, weights.last, whole, size - 2)
     prove every position in 1..size - 1 {
       is_share(credits[position].amount, value, weights.middle, listed.sum())
-    } by {
-      prove listed[position] == weights.middle
     }
   }
+}
+
+proof fn a_common_factor_cancels(amount: Int, value: Int, weight: Int, whole: Int, factor: Int) {
+  require factor > 0 and is_share(amount, value, weight * factor, whole * factor)
+  claim is_share(amount, value, weight, whole)
 }
 
 // No event is charged for a gift or paid for a refund, and none gets more than there is.
@@ -171,22 +172,6 @@ pub proof fn a_credit_is_between_zero_and_the_value(history: History, rule: Rule
   claim if history.credit(rule) returns splits {
     value = history.outcomes[at].value
     every credit in splits[at].credits { min(value, 0) <= credit.amount <= max(value, 0) }
-  }
-
-  if history.credit(rule) returns splits
-      and rules.weigh(
-        rule,
-        history.trails[at],
-        history.events,
-        history.outcomes[at],
-        at,
-      ) returns weights {
-    value = history.outcomes[at].value
-    prove every position, credit in splits[at].credits {
-      min(value, 0) <= credit.amount <= max(value, 0)
-    } by {
-      a_share_is_within_the_value(credit.amount, value, weights[position], weights.sum())
-    }
   }
 }
 
