@@ -1,6 +1,6 @@
 // The time that a call takes has to go by the size of its input and of the trails. These tests take
 // seconds if it does, and run far past Stet's time limit if it goes by events times outcomes.
-import attribution { Event, Outcome, Policy, link }
+import attribution { Event, Outcome, Policy, Repeats, Rule, Step, link }
 import ./charity { day, gift, letter, usual }
 
 const count = 100_000
@@ -16,4 +16,46 @@ test "a busy subject's repeats aren't gone over again for every outcome" {
   events = List.filled_by(count, n => Event { ..letter(0), time: second(n) })
   trails = link(events, gifts(), Policy { ..usual, repeats: :last_of_kind }).trails
   for n, trail in trails { expect trail == [n] }
+}
+
+// Letters pile up for half of the time, and then one expires before each gift. Ads expire quickly,
+// so they break the letters' runs and then let them join. Each ad is a kind of its own.
+fn busy_events() -> List<Event> {
+  List.filled_by(count, n => Event {
+    subject: "Ann",
+    kind: if n % 10 == 0 { "ad {n}" } else { "letter" },
+    time: second(n),
+  })
+}
+
+fn busy_lookbacks(events: [Event]) -> Map<Text, Duration> {
+  Map.of(events, event => (event.kind, if event.kind == "letter" { 1s * count / 2 } else { 15s }))
+}
+
+test "short trails are found quickly under every policy" {
+  (repeats, uses_up_events) = (each(Repeats.all), each(false, true))
+
+  // These trails would really be long.
+  if repeats is :keep_all and not uses_up_events { return }
+
+  events = busy_events()
+  policy = Policy { lookbacks: busy_lookbacks(events), repeats, uses_up_events }
+  for n, trail in link(events, gifts(), policy).trails {
+    if uses_up_events { expect trail == [n] } else { expect 1 <= trail.size <= 5 }
+  }
+}
+
+fn score(step: Step, scores: List<Int>) -> Int { scores[step.event_index] }
+
+test "short trails are credited quickly, however many kinds and weights there are" {
+  events = busy_events()
+  rules: List<Rule> = [
+    :recency(1h),
+    :by_kind(Map.of(events, event => (event.kind, 1))),
+    :custom(score(_, List.filled(count, 1))),
+  ]
+
+  policy = Policy { lookbacks: busy_lookbacks(events), uses_up_events: true }
+  comparison = link(events, gifts(), policy).compare(rules)
+  expect comparison.by_kind["letter"].amounts == List.filled(rules.size, 90 * count)
 }
