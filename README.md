@@ -73,7 +73,7 @@ Recency's weights are calculated in floating point. In a trail of n events, each
 - `totals` and `compare` fail with `TooLarge` if a total doesn't fit in an Int.
 
 ## Size
-Linking a million events to 200,000 outcomes takes about a second, and under 200 MB. After a sort, the time goes by the number of events in all trails before repeats are collapsed. So a single subject with n events and m outcomes inside one lookback costs n × m, unless events are used up.
+Linking a million events to 200,000 outcomes takes about a second, or two if the first of some repeats is kept, and under 200 MB. After a sort, time and memory go by the number of events in all trails, once repeats are collapsed. So a single subject with n events and m outcomes inside one lookback costs n × m, unless events are used up or its repeats collapse to short trails.
 
 ## What's proved
 These hold for every call that returns. proved.stet states the main ones in a caller's terms.

@@ -4,6 +4,8 @@ import ./records { Event, are_same_kind, is_older, is_oldest_first }
 // Which of a trail's repeats to keep. A run is events of one kind with no other kind between them.
 pub type Repeats = keep_all | first_of_run | last_of_run | first_of_kind | last_of_kind
 
+internal fn Repeats.keeps_first(self) -> Bool { self is :first_of_run | :first_of_kind }
+
 pub fn collapse(trail: [Size], events: [Event], repeats: Repeats) -> List<Size> {
   proved require every index in trail { index < events.size }
   claim every index in result { trail.has(index) }

@@ -1,12 +1,23 @@
 // Finds every outcome's trail in one pass, in order of subject and then time.
-part proofs/sweep
+part proofs/stand_ins, proofs/sweep
 
+import ./kind_index
 import ./policy { Policy, has_earlier_turn }
-import ./records { Event, Outcome, is_oldest_first }
+import ./records { Event, Outcome, are_same_kind, is_older, is_oldest_first }
 import ./repeats
 
 // An event, with its index in the caller's list and its kind's lookback.
 type Window { subject: Str, time: Moment, index: Size, lookback: Duration }
+
+fn Window.of(index: Size, events: [Event], policy: Policy) -> Window {
+  from events
+
+  proved require index < events.size and policy.lookbacks.has(events[index].kind)
+  claim result.index == index and result.is_from(events, policy)
+
+  event = events[index]
+  Window { subject: event.subject, time: event.time, index, lookback: policy.lookbacks[event.kind] }
+}
 
 fn Window.opens_before(self, outcome: Outcome, counts_same_time: Bool) -> Bool {
   if @subject != outcome.subject { return @subject < outcome.subject }
@@ -18,17 +29,10 @@ fn Window.reaches(self, outcome: Outcome) -> Bool {
 }
 
 fn sorted_windows(events: [Event], policy: Policy) -> List<Window> {
+  proved require policy.covers(events)
   claim are_windows(result, events, policy)
 
-  var windows = List<Window>()
-  for index, event in events {
-    invariant windows.size == index
-      and every at, window in windows { window.index == at and window.is_from(events, policy) }
-
-    lookback = policy.lookbacks.get(event.kind) else panic("the policy was checked")
-    windows.push(Window { subject: event.subject, time: event.time, index, lookback })
-  }
-
+  var windows = List.filled_by(events.size, index => Window.of(index, events, policy))
   windows.sort_by(window => (window.subject, window.time, window.index))
   windows
 }
@@ -81,8 +85,62 @@ fn advance(
   open.retain(window => window.reaches(outcome))
 }
 
+// When the first of some repeats expires, the oldest of its kind that's left may take its place.
+// That heir was dropped as a repeat, so it has to be found again. The last of some repeats needs no
+// heir, since it outlives them.
+fn find_heirs(
+  open: [Window],
+  by_kind: [Size],
+  events: [Event],
+  outcome: Outcome,
+  policy: Policy,
+) -> List<Window> {
+  from events
+
+  proved require kind_index.is_sorted(by_kind, events)
+  proved require every window in open { window.is_from(events, policy) }
+  claim every heir in result {
+    heir.is_from(events, policy) and heir.is_eligible(outcome, policy)
+  }
+
+  claim every window in open { window.has_heir_in(result, events, outcome, policy) }
+
+  var heirs = List<Window>()
+  for window in open {
+    if window.reaches(outcome) { continue }
+    since = outcome.time - window.lookback
+    index = kind_index.oldest_since(by_kind, events, events[window.index], since) else continue
+    heir = Window.of(index, events, policy)
+    if heir.opens_before(outcome, policy.counts_same_time) and heir.reaches(outcome) {
+      heirs.push(heir)
+    }
+  }
+
+  heirs
+}
+
+// An heir may be open already, or be the heir of several windows.
+fn merge(edit open: List<Window>, heirs: [Window]) {
+  from heirs
+
+  proved require are_in_order(open)
+  proved require every a in open + heirs {
+    every b in open + heirs { a.index != b.index or a == b }
+  }
+
+  claim are_in_order(open)
+  claim every window in open { (old open).has(window) or heirs.has(window) }
+  claim every window in old open + heirs { open.has(window) }
+
+  if heirs.is_empty() { return }
+  open.extend(heirs)
+  open.sort_by(window => (window.subject, window.time, window.index))
+  open.dedup_by(window => window.index)
+}
+
 // Returns a list of event indexes for each outcome, with the oldest event first.
 pub fn find_trails(events: [Event], outcomes: [Outcome], policy: Policy) -> List<List<Size>> {
+  proved require policy.covers(events)
   claim result.size == outcomes.size
   claim every turn, trail in result { policy.allows_trail(trail, events, outcomes, turn) }
   claim every turn, trail in result { policy.collapses_to(trail, events, outcomes, turn) }
@@ -90,6 +148,8 @@ pub fn find_trails(events: [Event], outcomes: [Outcome], policy: Policy) -> List
 
   windows = sorted_windows(events, policy)
   turns = sorted_turns(outcomes)
+  has_heirs = policy.repeats.keeps_first() and not policy.uses_up_events
+  by_kind = if has_heirs { kind_index.sorted(events) } else { [] }
 
   var trails = List.filled(outcomes.size, List<Size>())
   var open = List<Window>(), next: Size = 0
@@ -110,27 +170,30 @@ pub fn find_trails(events: [Event], outcomes: [Outcome], policy: Policy) -> List
       window.is_from(events, policy) and window.was_met(turns, at, outcomes, policy)
     }
 
-    invariant every window in windows {
-      if not policy.uses_up_events
-          and window.was_met(turns, at, outcomes, policy)
-          and window.reaches(outcomes[turns[at - 1]]) {
-        open.has(window)
-      }
+    invariant if not policy.uses_up_events and at > 0 {
+      Turn { events, outcomes, policy, index: turns[at - 1] }.is_kept_open(open)
     }
 
+    spec carried = open
+    spec now = Turn { events, outcomes, policy, index: turn }
+    heirs = if has_heirs { find_heirs(open, by_kind, events, outcomes[turn], policy) } else { [] }
     advance(edit open, edit next, windows, outcomes[turn], policy.counts_same_time)
-    trail = repeats.collapse(open.map(window => window.index), events, policy.repeats)
-    proof open_windows_make_a_trail(trail, open, windows, turns, at, events, outcomes, policy)
-    proof repeats_are_the_policys(
-      trail,
-      open.map(window => window.index),
-      events,
-      outcomes,
-      turn,
-      policy,
-    )
+    merge(edit open, heirs)
+    proof open_windows_cover_the_turn(now, open, carried, heirs, windows, turns, at)
+
+    found = open.map(window => window.index)
+    trail = repeats.collapse(found, events, policy.repeats)
+    proof a_cover_collapses_to_the_trail(now, found, trail)
+
+    // Only the trail stays open, so that the next outcome doesn't go over its repeats again.
+    if policy.uses_up_events {
+      open.clear()
+    } else if trail.size < open.size {
+      open = trail.map(index => Window.of(index, events, policy))
+    }
+
+    prove if not policy.uses_up_events { now.is_kept_open(open) }
     trails[turn] = trail
-    if policy.uses_up_events { open.clear() }
   }
 
   trails

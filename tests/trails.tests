@@ -83,3 +83,19 @@ test "a collapsed repeat is used up too" {
   policy = Policy { ..using_up, repeats: :first_of_kind }
   expect link([letter(1), letter(2)], [gift(3), gift(4)], policy).trails == [[0], []]
 }
+
+test "when the first of some repeats expires, the oldest that's left takes its place" {
+  policy = Policy { ..usual, repeats: each(Repeats.first_of_run, Repeats.first_of_kind) }
+  events = [call(1), call(2), call(3), letter(4), call(30), call(3, "Bob")]
+  outcomes = [gift(5), gift(10), gift(11), gift(31)]
+  expect link(events, outcomes, policy).trails == [[0, 3], [2, 3], [3], [3, 4]]
+}
+
+test "two runs join when the events between them expire" {
+  events = [letter(1), letter(2), call(3), letter(4), letter(5)]
+  outcomes = [gift(6), gift(11), gift(33), gift(35)]
+  expect link(events, outcomes, Policy { ..usual, repeats: :first_of_run }).trails
+    == [[0, 2, 3], [0], [3], [4]]
+  expect link(events, outcomes, Policy { ..usual, repeats: :last_of_run }).trails
+    == [[1, 2, 4], [4], [4], [4]]
+}

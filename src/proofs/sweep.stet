@@ -8,6 +8,29 @@ spec fn Window.is_from(self, events: [Event], policy: Policy) -> Bool {
     and policy.lookbacks.get(event.kind) == @lookback
 }
 
+spec fn Window.is_eligible(self, outcome: Outcome, policy: Policy) -> Bool {
+  @opens_before(outcome, policy.counts_same_time) and @reaches(outcome)
+}
+
+// If this window has expired, `heirs` has the oldest event like it that's eligible for the outcome.
+spec fn Window.has_heir_in(
+  self,
+  heirs: [Window],
+  events: [Event],
+  outcome: Outcome,
+  policy: Policy,
+) -> Bool {
+  @reaches(outcome) or every index, event in events {
+    if event.subject == @subject
+        and are_same_kind(events, @index, index)
+        and policy.is_eligible(event, outcome) {
+      any heir in heirs {
+        are_same_kind(events, heir.index, index) and not is_older(events, index, heir.index)
+      }
+    }
+  }
+}
+
 spec fn Window.precedes(self, other: Window) -> Bool {
   if @subject != other.subject { return @subject < other.subject }
   @time < other.time or (@time == other.time and @index < other.index)
@@ -65,64 +88,112 @@ spec fn Window.is_open(self, turns: [Size], at: Int, outcomes: [Outcome], policy
     and not (policy.uses_up_events and @was_met(turns, at, outcomes, policy))
 }
 
+spec fn Turn.is_kept_open(self, open: [Window]) -> Bool {
+  every index in 0..@events.size {
+    if @keeps(index) {
+      any window in open { window.index == index }
+    }
+  }
+}
+
 // If an eligible event was met before this turn, the previous outcome lies between the event and
 // this one. The event was then eligible for that outcome too, so it can't have escaped being used.
-proof fn open_windows_make_a_trail(
-  trail: [Size],
+proof fn an_open_window_is_available(now: Turn, window: Window, turns: [Size], at: Int) {
+  require are_turns(turns, now.outcomes) and turns.get(at) == now.index
+  require window.is_from(now.events, now.policy)
+  claim window.is_open(turns, at, now.outcomes, now.policy) == now.has(window.index)
+}
+
+// `carried` was left open by the previous outcome.
+proof fn a_met_event_is_carried_or_an_heir(
+  before: Turn,
+  now: Turn,
+  carried: [Window],
+  heirs: [Window],
+  index: Int,
+) {
+  require identical(now, Turn { ..before, index: now.index }) and not now.policy.uses_up_events
+  require has_earlier_turn(now.outcomes, before.index, now.index)
+  require before.has(index) and now.keeps(index) and before.is_kept_open(carried)
+  require every window in carried { window.is_from(now.events, now.policy) }
+  require now.has_heirs(carried, heirs)
+  claim (any window in carried { window.index == index })
+    or any heir in heirs { heir.index == index }
+
+  an_event_has_a_stand_in(before, index)
+  prove every window in carried {
+    if before.hides(window.index, index) {
+      any heir in heirs { heir.index == index }
+    }
+  } by {
+    only_an_heir_stops_being_a_repeat(before, now, window.index, index)
+    prove not window.reaches(now.outcomes[now.index])
+  }
+}
+
+spec fn Turn.has_heirs(self, carried: [Window], heirs: [Window]) -> Bool {
+  @outcomes.get(@index) is some(outcome)
+    and (every heir in heirs {
+      heir.is_from(@events, @policy) and heir.is_eligible(outcome, @policy)
+    })
+    and if @policy.repeats.keeps_first() {
+      every window in carried { window.has_heir_in(heirs, @events, outcome, @policy) }
+    }
+}
+
+proof fn open_windows_cover_the_turn(
+  now: Turn,
   open: [Window],
+  carried: [Window],
+  heirs: [Window],
   windows: [Window],
   turns: [Size],
   at: Int,
-  events: [Event],
-  outcomes: [Outcome],
-  policy: Policy,
 ) {
-  require are_windows(windows, events, policy)
-    and are_turns(turns, outcomes)
-    and 0 <= at < turns.size
+  spec events = now.events
+  spec outcomes = now.outcomes
+  spec policy = now.policy
+
+  require are_windows(windows, events, policy) and are_turns(turns, outcomes)
+  require turns.get(at) == now.index and are_in_order(open)
   require every window in open {
     window.is_from(events, policy) and window.is_open(turns, at, outcomes, policy)
   }
 
   require every window in windows {
-    if window.is_open(turns, at, outcomes, policy) { open.has(window) }
+    if window.is_eligible(outcomes[now.index], policy)
+        and not window.was_met(turns, at, outcomes, policy) {
+      open.has(window)
+    }
   }
 
-  require every index in trail { open.map(window => window.index).has(index) }
-  require repeats.keeps_every_kind(trail, open.map(window => window.index), events)
-  require if policy.repeats is :keep_all { trail == open.map(window => window.index) }
-  claim policy.allows_trail(trail, events, outcomes, turns[at])
-  claim lists_available(open.map(window => window.index), events, outcomes, turns[at], policy)
-}
+  require every window in carried {
+    window.is_from(events, policy) and if window.reaches(outcomes[now.index]) { open.has(window) }
+  }
 
-spec fn lists_available(
-  found: [Size],
-  events: [Event],
-  outcomes: [Outcome],
-  turn: Int,
-  policy: Policy,
-) -> Bool {
-  (every index in found {
-    index < events.size and policy.is_available(events[index], outcomes, turn)
-  })
-    and every index, event in events {
-      if policy.is_available(event, outcomes, turn) {
-        any listed in found { listed == index }
-      }
+  require now.has_heirs(carried, heirs) and every heir in heirs { open.has(heir) }
+  require if not policy.uses_up_events and at > 0 {
+    Turn { ..now, index: turns[at - 1] }.is_kept_open(carried)
+  }
+
+  claim now.is_covered_by(open.map(window => window.index))
+
+  prove every window in open { now.has(window.index) } by {
+    an_open_window_is_available(now, window, turns, at)
+  }
+
+  prove every window in windows {
+    if now.keeps(window.index) {
+      any listed in open { listed.index == window.index }
     }
-}
+  } by {
+    an_open_window_is_available(now, window, turns, at)
+    if window.was_met(turns, at, outcomes, policy) {
+      before = Turn { ..now, index: turns[at - 1] }
+      a_met_event_is_carried_or_an_heir(before, now, carried, heirs, window.index)
+    }
+  }
 
-// `collapse` goes by places in a list, and the policy by times. They agree if the list has all the
-// available events in order.
-proof fn repeats_are_the_policys(
-  trail: [Size],
-  found: [Size],
-  events: [Event],
-  outcomes: [Outcome],
-  turn: Int,
-  policy: Policy,
-) {
-  require lists_available(found, events, outcomes, turn, policy) and is_oldest_first(found, events)
-  require repeats.drops_just_repeats(trail, found, events, policy.repeats)
-  claim policy.collapses_to(trail, events, outcomes, turn)
+  prove now.is_kept_open(open)
+  prove is_oldest_first(open.map(window => window.index), events)
 }
