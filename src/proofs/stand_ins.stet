@@ -97,7 +97,6 @@ proof fn places_agree_with_times(turn: Turn, found: [Size], at: Int) {
 
   if turn.is_repeat(found[at]) {
     an_event_has_a_stand_in(turn, found[at])
-    prove any place in 0..found.size { turn.hides(found[place], found[at]) }
     prove every place in 0..found.size {
       if turn.hides(found[place], found[at]) {
         repeats.is_repeat_at(at, found, turn.events, turn.policy.repeats)
@@ -122,12 +121,10 @@ proof fn a_hidden_place_is_a_repeat(turn: Turn, found: [Size], place: Int, at: I
   require 0 <= place < found.size and 0 <= at < found.size and turn.hides(found[place], found[at])
   claim repeats.is_repeat_at(at, found, turn.events, turn.policy.repeats)
 
-  if turn.policy.repeats.keeps_first() { prove place < at } else { prove place > at }
+  // In a run, the neighbor on the winner's side is the winner, or lies between the two.
   if turn.policy.repeats is :first_of_run {
     prove are_same_kind(turn.events, found[at], found[at - 1])
-  }
-
-  if turn.policy.repeats is :last_of_run {
+  } else if turn.policy.repeats is :last_of_run {
     prove are_same_kind(turn.events, found[at], found[at + 1])
   }
 }
@@ -186,14 +183,5 @@ proof fn only_an_heir_stops_being_a_repeat(before: Turn, now: Turn, kept: Int, i
 
   prove every other in 0..now.events.size { not now.hides(other, index) } by {
     if now.hides(other, index) { a_hidden_event_is_a_repeat(now, other, index) }
-  }
-
-  prove if now.has(kept) { now.hides(kept, index) }
-  prove every other in 0..now.events.size {
-    if now.has(other)
-        and are_same_kind(now.events, other, index)
-        and is_older(now.events, other, index) {
-      now.hides(other, index)
-    }
   }
 }

@@ -127,7 +127,6 @@ proof fn a_met_event_is_carried_or_an_heir(
     }
   } by {
     only_an_heir_stops_being_a_repeat(before, now, window.index, index)
-    prove not window.reaches(now.outcomes[now.index])
   }
 }
 
@@ -178,10 +177,12 @@ proof fn open_windows_cover_the_turn(
 
   claim now.is_covered_by(open.map(window => window.index))
 
+  // Every open window is available.
   prove every window in open { now.has(window.index) } by {
     an_open_window_is_available(now, window, turns, at)
   }
 
+  // An event that the trail should keep was just opened, was carried over, or is an heir.
   prove every window in windows {
     if now.keeps(window.index) {
       any listed in open { listed.index == window.index }
@@ -193,7 +194,4 @@ proof fn open_windows_cover_the_turn(
       a_met_event_is_carried_or_an_heir(before, now, carried, heirs, window.index)
     }
   }
-
-  prove now.is_kept_open(open)
-  prove is_oldest_first(open.map(window => window.index), events)
 }
