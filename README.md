@@ -73,7 +73,7 @@ Recency's weights are calculated in floating point. In a trail of n events, each
 - `totals` and `compare` fail with `TooLarge` if a total doesn't fit in an Int.
 
 ## Size
-Linking a million events to 200,000 outcomes takes about a second, or two if the first of some repeats is kept, and under 200 MB. After a sort, time and memory go by the number of events in all trails, once repeats are collapsed. So a single subject with n events and m outcomes inside one lookback costs n × m, unless events are used up or its repeats collapse to short trails.
+Linking a million events to 200,000 outcomes takes about a second, or two if the first of some repeats is kept, and under 200 MB. After a sort, time and memory go by the number of events in all trails, once repeats are collapsed. So a single subject with n events and m outcomes inside one lookback costs n × m, unless events are used up or its repeats collapse to short trails. Each event in a trail takes 8 bytes, and about 24 more while `credit`, `totals` or `compare` runs.
 
 ## What's proved
 These hold for every call that returns. proved.stet states the main ones in a caller's terms.
@@ -106,5 +106,6 @@ These are only tested:
 - Who gets a spare unit, and that a negative value is divided as the positive one would be. Generated values and weights are compared with an exact model.
 - Recency's weights, and the limits on their error that are given above. They're compared with a 128-bit model at those limits, at the largest values, and for half-lives from a microsecond to the longest.
 - Which error a refusal gives, and its words.
+- How long a call takes. Each policy is tried on a subject with 100,000 events and outcomes, if its trails are short.
 
 Two things are checked at run time, and would panic: that a recency weight fits in an Int, and that a running total fits in 128 bits. If your custom function panics, so does the call that uses it.
