@@ -1,27 +1,30 @@
 # Notes
 
 ## Open questions about the spec
-- **Does an event at the very time of an outcome precede it?** We say no. Records that only have dates would then lose every same-day event, so `counts_same_time` lets a caller say yes.
-- **What is a repeat?** We take it to be an event of the same kind in the same trail. The caller chooses whether repeats have to be next to each other, and whether the first or the last is kept.
-- **Which events does an outcome use up?** We say all that were eligible for it, even a collapsed repeat or one that earned nothing. Otherwise a duplicate letter would earn credit for the next gift, and the rules in a comparison would see different trails.
-- **May a value be negative?** We say yes. It's an outcome like any other, with a trail of its own, and isn't matched to the gift that it refunds.
-- **Should a refund, or an outcome worth 0, use up events?** We say yes. So after a letter, a refund of 50 and a gift of 100, the letter earns -50 and the gift is unattributed. The alternative is that only a positive value uses events up.
-- **Should spare units even out over many outcomes?** We say no, so that an outcome's credits don't depend on other outcomes' values. But 1,000 gifts of 1 that each follow a letter and a call then give the letter all 1,000 under `:even`. The alternative is to carry each kind's remainder on to the next outcome.
+- **Is a comparison for a period refused if a rule's statement is too large, though its nets fit?** We say yes, since a column is the nets of a statement, and that rule has none. It takes over 9 × 10^18 units earned or taken back in one row. The alternative is to refuse it only if a net doesn't fit.
 
 ## Rules that must always hold
 1. An outcome's credits and its unattributed part add up exactly to its value.
 2. No event earns credit for an earlier outcome, another subject's outcome or one beyond its lookback.
-3. An event that was used up earns nothing further.
+3. An event that was used up earns nothing further, even if the outcome that used it is refunded.
 4. No eligible event is left out of a trail, unless it was used up or collapsed as a repeat.
 5. Each credit is less than one unit away from the event's exact share by weight. Recency's weights are calculated in floating point, so there this holds while |value| × n² is at most 10^15, for a trail of n events. Beyond that, a credit may be off by up to |value| × n / 10^15 more.
 6. A kind's total is what its events earned, so no rule's totals lose or invent any value.
 7. A trail is oldest first, and has no event twice.
 8. Each credit is between 0 and its outcome's value.
-9. Each column of a comparison is that rule's totals.
+9. Each column of a comparison is that rule's totals, or for a period, the nets of that rule's statement.
+10. A refund's parts are each 0 or more, and add up exactly to its amount.
+11. No event ever gives back more than it earned from that outcome.
+12. What's left of an outcome after a refund is divided in proportion to what each event held of it just before.
+13. A statement counts each outcome and each refund at its own time, so a late refund doesn't change a period that's closed.
+14. Statements for two adjoining periods add up, figure by figure, to the statement for both together.
 
 ## Other rules that a user would notice
-- A split has a credit for every event in its trail, even one that earns 0.
-- Totals and comparisons list every kind in the policy's lookbacks, in that order, even one with no events.
-- A negative value is divided as the positive one would be, with the signs turned.
+- A split has a credit for every event in its trail, even one that earns 0 or gives 0 back.
+- Totals, statements and comparisons list every kind in the policy's lookbacks, in that order, even one with no events.
+- A negative value is divided as the positive one would be, with the signs turned. A statement counts it as earned, and not as taken back.
 - Repeats are collapsed after lookbacks are applied, so an expired event neither hides its repeat nor breaks a run.
 - A bad lookback, half-life, position or weight of a kind is refused even if no trail would use it.
+- A rule that `credit` refuses is refused for refunds and statements too, even if the outcome at fault has no refund or is outside the period.
+- If several refunds are at fault, the refusal names the first in the order that they apply.
+- A comparison of no rules still refuses bad refunds, and a period that ends before it starts.
