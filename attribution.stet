@@ -1,6 +1,7 @@
 // Links each outcome to the eligible events that preceded it, and divides its value among them.
 //
-// Results name events and outcomes by their indexes in the lists that were passed to `link`.
+// Results and refunds name events and outcomes by their indexes in the lists that were passed to
+// `link`.
 
 pub module
 
@@ -10,6 +11,7 @@ must only panic explicitly
 import ./src/comparison
 import ./src/policy as policies
 import ./src/records
+import ./src/refunds as refunding
 import ./src/repeats
 import ./src/rules
 import ./src/splits
@@ -31,6 +33,9 @@ pub type Totals = totals.Totals
 pub type TooLarge = totals.TooLarge
 pub type Comparison = comparison.Comparison
 pub type Row = comparison.Row
+pub type Refund = refunding.Refund
+pub type RefundError = refunding.RefundError
+pub type RefundFault = refunding.RefundFault
 
 // Events and outcomes that have been linked.
 pub type History {
@@ -128,6 +133,14 @@ pub fn History.compare(self, candidates: [Rule]) -> Comparison fails RuleError |
   claim if every rule in candidates { @totals(rule) returns _ } { succeeds }
 
   comparison.side_by_side(candidates.map(rule => @totals(rule)), @policy.lookbacks.keys())
+}
+
+// What each refund takes back from the events in its outcome's trail. The splits are in the same
+// order as the refunds, which apply in order of time.
+pub fn History.take_back(self, rule: Rule, refunds: [Refund]) -> List<Split>
+    fails RefundError | RuleError {
+  refunding.check(refunds, @outcomes)
+  refunding.take_back(refunds, @credit(rule))
 }
 
 pub spec fn History.is_divided_by(self, divided: [Split]) -> Bool {

@@ -2,10 +2,12 @@
 
 type Units = Decimal(0)
 
-// What an event earned from one outcome. `event` is its index in the caller's list.
+// What an event earned from one outcome, or gave back for one refund. `event` is its index in the
+// caller's list.
 pub data Credit { event: Size, amount: Int }
 
-// One outcome's value, with a credit for each event in its trail, in the trail's order.
+// An outcome's value or a refund's amount, with a credit for each event in the outcome's trail, in
+// the trail's order.
 pub data Split { credits: List<Credit>, unattributed: Int }
 
 pub spec fn Split.total(self) -> Int { @credits.sum(credit => credit.amount) + @unattributed }

@@ -1,5 +1,5 @@
 // Short ways to write a donor's history.
-import attribution { Event, Outcome, Policy }
+import attribution { Event, Outcome, Policy, Refund }
 
 pub fn day(number: Int) -> Moment { Moment.epoch() + 24h * number }
 
@@ -15,5 +15,12 @@ pub fn gift(on: Int, value: Int = 100, subject: Str = "Ann") -> Outcome {
   Outcome { subject, time: day(on), value }
 }
 
+pub fn refund(on: Int, amount: Int, outcome: Int = 0) -> Refund {
+  Refund { outcome, time: day(on), amount }
+}
+
 // A letter counts for 30 days, and a call for 7.
 pub const usual = Policy { lookbacks: Map.of_pairs([("letter", 24h * 30), ("call", 24h * 7)]) }
+
+// Both count for 30 days.
+pub const monthly = Policy { lookbacks: Map.of_pairs([("letter", 24h * 30), ("call", 24h * 30)]) }

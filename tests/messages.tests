@@ -1,5 +1,5 @@
-import attribution { Policy, Positions, Rule, link }
-import ./charity { call, gift, letter, usual }
+import attribution { Policy, Positions, Refund, Rule, link }
+import ./charity { call, gift, letter, refund, usual }
 
 // What a caller would print if two of the largest gifts can't be totaled over four events.
 fn refusal(policy: Policy, rule: Rule) -> Text {
@@ -27,4 +27,18 @@ test "a refused rule names the setting that's at fault" {
 
 test "a refused total says that it's too large" {
   expect refusal(usual, :last) == "the amounts add up to more than 64 bits can hold"
+}
+
+// What a caller would print if this follows a good refund of a gift of 100 on day 5.
+fn refund_refusal(second: Refund) -> Text {
+  history = link([], [gift(5)], usual)
+  _ = history.take_back(:even, [refund(6, 60), second]) catch problem { return "{problem}" }
+  "accepted"
+}
+
+test "a refused list names the refund that's at fault, and says why" {
+  expect refund_refusal(refund(7, 1, outcome: 1)) == "refund 1 names no outcome"
+  expect refund_refusal(refund(7, 0)) == "the amount of refund 1 isn't positive"
+  expect refund_refusal(refund(4, 1)) == "refund 1 is earlier than its outcome"
+  expect refund_refusal(refund(7, 41)) == "refund 1 brings its outcome's refunds above its value"
 }
