@@ -5,11 +5,11 @@ import ./charity { day, gift }
 import ./exact
 
 // There are few of each, so that ties and repeats are common.
-type Donor = ann | bob
-type Kind = letter | call | visit
-type Day = Int where 0 <= it <= 9
+pub type Donor = ann | bob
+pub type Kind = letter | call | visit
+pub type Day = Int where 0 <= it <= 9
 
-data Sample {
+pub data Sample {
   events: List<(Donor, Kind, Day)>,
   outcomes: List<(Donor, Day, i32)>,
   lookbacks: [Day; 3],
@@ -18,9 +18,9 @@ data Sample {
   uses_up_events: Bool,
 }
 
-data Model { events: List<Event>, outcomes: List<Outcome>, policy: Policy }
+pub data Model { events: List<Event>, outcomes: List<Outcome>, policy: Policy }
 
-fn Model.of(sample: Sample) -> Model {
+pub fn Model.of(sample: Sample) -> Model {
   var lookbacks = Map<Text, Duration>()
   for at, kind in Kind.all { lookbacks[kind.name] = 24h * sample.lookbacks[at] }
 
@@ -75,7 +75,7 @@ fn is_repeat(kinds: [Text], at: Size, repeats: Repeats) -> Bool {
   }
 }
 
-fn by_time(times: [Moment]) -> List<Size> {
+pub fn by_time(times: [Moment]) -> List<Size> {
   List.filled_by(times.size, index => Size(index)).sorted_by(index => times[index])
 }
 
@@ -85,12 +85,12 @@ test "trails match the model" (sample: Sample) {
 }
 
 // Small weights make ties common, and large ones try the arithmetic.
-type SmallWeight = Int where 0 <= it <= 5
+pub type SmallWeight = Int where 0 <= it <= 5
 
 // Positions can still scale this for any trail here.
-type LargeWeight = Int where 0 <= it <= 1 << 48
-type Weight = small(SmallWeight) | large(LargeWeight)
-type Minutes = Int where 1 <= it <= 100_000
+pub type LargeWeight = Int where 0 <= it <= 1 << 48
+pub type Weight = small(SmallWeight) | large(LargeWeight)
+pub type Minutes = Int where 1 <= it <= 100_000
 
 fn Weight.number(self) -> Int {
   match self {
@@ -99,7 +99,7 @@ fn Weight.number(self) -> Int {
   }
 }
 
-type Weighting =
+pub type Weighting =
   | first
   | last
   | even
@@ -110,7 +110,7 @@ type Weighting =
 
 fn rising(step: Step) -> Int { step.position }
 
-fn Weighting.rule(self) -> Rule {
+pub fn Weighting.rule(self) -> Rule {
   match self {
     :first => :first
     :last => :last

@@ -1,0 +1,130 @@
+// Compares refunds with a slow version that's written from the ticket's words. It starts from the
+// package's credits, which model.tests checks.
+import attribution { Credit, Event, History, Outcome, Policy, Refund, RefundFault, Split, link }
+import big { Integer }
+import ./charity { day, gift, refund }
+import ./exact
+import ./model { Day, Kind, Model, Sample, Weighting, by_time }
+
+// A few units leave ties to settle, and the others try the arithmetic and an emptied gift.
+type Few = Int where 1 <= it <= 5
+type Portion = units(Few) | fraction(Few) | rest
+data Request { pick: u8, delay: Day, portion: Portion }
+
+// Makes each request into a good refund, if any outcome has something left to refund.
+fn good_refunds(requests: [Request], outcomes: [Outcome]) -> List<Refund> {
+  var refunds = List<Refund>(), left = outcomes.map(outcome => outcome.value)
+  for request in requests {
+    open = List.filled_by(outcomes.size, at => at).filter(at => left[at] > 0)
+    if open.is_empty() { break }
+    outcome = open[request.pick % open.size]
+    amount = match request.portion {
+      :units(count) => min(count, left[outcome])
+      :fraction(parts) => left[outcome].ceil_div(parts + 1)
+      :rest => left[outcome]
+    }
+
+    left[outcome] -= amount
+    refunds.push(Refund { outcome, time: outcomes[outcome].time + 24h * request.delay, amount })
+  }
+
+  refunds
+}
+
+// The refunds of the same outcome that apply before this one, in order.
+fn earlier(refunds: [Refund], index: Size) -> List<Size> {
+  order = by_time(refunds.map(refund => refund.time))
+  turn = order.find(index) else panic("every refund has a turn")
+  order[..turn].filter(other => refunds[other].outcome == refunds[index].outcome)
+}
+
+// Starts again from the credits for each refund.
+fn taken_back(refunds: [Refund], index: Size, earned: Split, value: Int) -> Split {
+  amount = refunds[index].amount
+  if earned.unattributed != 0 { return Split { ..earned, unattributed: amount } }
+
+  var held = earned.credits.map(credit => credit.amount), left = value
+  for other in earlier(refunds, index) {
+    left -= refunds[other].amount
+    held = exact.divide(left, held.map(part => Integer.from_int(part)))
+  }
+
+  kept = exact.divide(left - amount, held.map(part => Integer.from_int(part)))
+  Split {
+    credits: List.filled_by(held.size, at => {
+      Credit { event: earned.credits[at].event, amount: held[at] - kept[at] }
+    }),
+    unattributed: 0,
+  }
+}
+
+fn expect_refunds(history: History, weighting: Weighting, requests: [Request]) {
+  refunds = good_refunds(requests, history.outcomes)
+  earned = history.credit(weighting.rule())
+  taken = history.take_back(weighting.rule(), refunds)
+  expect taken == List.filled_by(refunds.size, index => {
+    outcome = refunds[index].outcome
+    taken_back(refunds, index, earned[outcome], history.outcomes[outcome].value)
+  })
+
+  // These would harm the caller, whatever the model says.
+  var held = copy earned
+  for index, split in taken {
+    expect split.credits.sum(credit => credit.amount) + split.unattributed == refunds[index].amount
+    for at, credit in split.credits {
+      edit left = held[refunds[index].outcome].credits[at]
+      expect 0 <= credit.amount <= left.amount
+      left.amount -= credit.amount
+    }
+  }
+}
+
+test "refunds match the model" (sample: Sample, weighting: Weighting, requests: List<Request>) {
+  model = Model.of(sample)
+  expect_refunds(link(model.events, model.outcomes, model.policy), weighting, requests)
+}
+
+// Most of a Sample's trails are short. Here every event is in the one trail.
+test "a full trail's refunds match the model, for any value" (
+  events: List<(Kind, Day)>,
+  value: Int,
+  weighting: Weighting,
+  requests: List<Request>,
+) {
+  listed = events.map(((kind, on)) => Event { subject: "Ann", kind: kind.name, time: day(on) })
+  policy = Policy { lookbacks: Map.of(Kind.all, kind => (kind.name, 24h * 10)) }
+  expect_refunds(link(listed, [gift(10, value)], policy), weighting, requests)
+}
+
+fn fault(refunds: [Refund], index: Size, outcomes: [Outcome]) -> RefundFault? {
+  outcome = outcomes.get(refunds[index].outcome) else return :no_outcome
+  if refunds[index].amount <= 0 { return :amount_not_positive }
+  if refunds[index].time < outcome.time { return :before_outcome }
+
+  total = earlier(refunds, index).sum(other => refunds[other].amount) + refunds[index].amount
+  if total > outcome.value { :above_value } else { none }
+}
+
+// Most of these are allowed, so that a fault often comes after some good refunds.
+type Index = Int where -1 <= it <= 3
+type Amount = Int where -1 <= it <= 6
+
+test "a list is refused just if a refund is at fault, and the first to apply is named" (
+  listed: List<(Day, Amount, Index)>,
+) {
+  history = link([], [gift(0, 12), gift(1, 7), gift(2, 5)], Policy { lookbacks: Map() })
+
+  // A long list is nearly always refused, so each way that it begins is tried too.
+  for size in 0..=listed.size {
+    refunds = listed[..size].map(((on, amount, outcome)) => refund(on, amount, outcome))
+    culprit = by_time(refunds.map(refund => refund.time))
+      .first_where(index => fault(refunds, index, history.outcomes) is not none)
+    _ = history.take_back(:even, refunds) catch attribution.RefundError(problem) {
+      expect culprit == problem.refund
+      expect fault(refunds, problem.refund, history.outcomes) == problem.reason
+      continue
+    }
+
+    expect culprit is none
+  }
+}
