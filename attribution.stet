@@ -15,6 +15,7 @@ import ./src/refunds as refunding
 import ./src/repeats
 import ./src/rules
 import ./src/splits
+import ./src/statements
 import ./src/sweep
 import ./src/totals
 
@@ -36,6 +37,10 @@ pub type Row = comparison.Row
 pub type Refund = refunding.Refund
 pub type RefundError = refunding.RefundError
 pub type RefundFault = refunding.RefundFault
+pub type Period = statements.Period
+pub type PeriodError = statements.PeriodError
+pub type Statement = statements.Statement
+pub type StatementRow = statements.StatementRow
 
 // Events and outcomes that have been linked.
 pub type History {
@@ -141,6 +146,21 @@ pub fn History.take_back(self, rule: Rule, refunds: [Refund]) -> List<Split>
     fails RefundError | RuleError {
   refunding.check(refunds, @outcomes)
   refunding.take_back(refunds, @credit(rule))
+}
+
+// What each kind earned from the period's outcomes, and gave back for the period's refunds.
+pub fn History.statement(self, rule: Rule, refunds: [Refund], period: Period) -> Statement
+    fails RefundError | RuleError | PeriodError | TooLarge {
+  // The whole history is credited and refunded, so that no period hides a bad rule or refund.
+  refunding.check(refunds, @outcomes)
+  divided = @credit(rule)
+  period.check()
+
+  kinds = @policy.lookbacks.keys()
+  earned = period.add_up(divided, @outcomes.map(outcome => outcome.time), @events, kinds)
+  taken = refunding.take_back(refunds, divided)
+  taken_back = period.add_up(taken, refunds.map(refund => refund.time), @events, kinds)
+  statements.draw_up(earned, taken_back, kinds)
 }
 
 pub spec fn History.is_divided_by(self, divided: [Split]) -> Bool {

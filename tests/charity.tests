@@ -1,5 +1,5 @@
 // Short ways to write a donor's history.
-import attribution { Event, Outcome, Policy, Refund }
+import attribution { Event, Outcome, Period, Policy, Refund }
 
 pub fn day(number: Int) -> Moment { Moment.epoch() + 24h * number }
 
@@ -17,6 +17,10 @@ pub fn gift(on: Int, value: Int = 100, subject: Str = "Ann") -> Outcome {
 
 pub fn refund(on: Int, amount: Int, outcome: Int = 0) -> Refund {
   Refund { outcome, time: day(on), amount }
+}
+
+pub fn days(start: Int? = none, end: Int? = none) -> Period {
+  Period { start: start.map(on => day(on)), end: end.map(on => day(on)) }
 }
 
 // A letter counts for 30 days, and a call for 7.

@@ -1,5 +1,5 @@
 import attribution { Policy, Positions, Refund, Rule, link }
-import ./charity { call, gift, letter, refund, usual }
+import ./charity { call, days, gift, letter, refund, usual }
 
 // What a caller would print if two of the largest gifts can't be totaled over four events.
 fn refusal(policy: Policy, rule: Rule) -> Text {
@@ -41,4 +41,16 @@ test "a refused list names the refund that's at fault, and says why" {
   expect refund_refusal(refund(7, 0)) == "the amount of refund 1 isn't positive"
   expect refund_refusal(refund(4, 1)) == "refund 1 is earlier than its outcome"
   expect refund_refusal(refund(7, 41)) == "refund 1 brings its outcome's refunds above its value"
+}
+
+fn period_refusal(start: Int, end: Int) -> Text {
+  _ = link([], [], usual).statement(:even, [], days(start, end)) catch problem {
+    return "{problem}"
+  }
+
+  "accepted"
+}
+
+test "a refused period says that it's backward" {
+  expect period_refusal(2, 1) == "the period ends before it starts"
 }

@@ -1,8 +1,10 @@
-// Compares refunds with a slow version that's written from the ticket's words. It starts from the
-// package's credits, which model.tests checks.
-import attribution { Credit, Event, History, Outcome, Policy, Refund, RefundFault, Split, link }
+// Compares refunds and statements with a slow version that's written from the ticket's words. It
+// starts from the package's credits, which model.tests checks.
+import attribution {
+  Credit, Event, History, Outcome, Period, Policy, Refund, RefundFault, Split, StatementRow, link,
+}
 import big { Integer }
-import ./charity { day, gift, refund }
+import ./charity { day, days, gift, refund }
 import ./exact
 import ./model { Day, Kind, Model, Sample, Weighting, by_time }
 
@@ -126,5 +128,68 @@ test "a list is refused just if a refund is at fault, and the first to apply is 
     }
 
     expect culprit is none
+  }
+}
+
+// Refunds come as late as day 18.
+type Boundary = Int where 0 <= it <= 19
+
+// What the kind has of the split, or with no kind, what's unattributed.
+fn part(split: Split, kind: Kind?, events: [Event]) -> Int {
+  name = kind?.name else return split.unattributed
+  split.credits.filter(credit => events[credit.event].kind == name).sum(credit => credit.amount)
+}
+
+fn row(
+  history: History,
+  weighting: Weighting,
+  refunds: [Refund],
+  period: Period,
+  kind: Kind?,
+) -> StatementRow {
+  (start, end) = (period.start else day(-1), period.end else day(99))
+  splits = history.credit(weighting.rule())
+  var earned = 0, taken = 0
+  for at, outcome in history.outcomes {
+    if start <= outcome.time < end { earned += part(splits[at], kind, history.events) }
+    for index, refund in refunds {
+      if refund.outcome == at and start <= refund.time < end {
+        taken += part(taken_back(refunds, index, splits[at], outcome.value), kind, history.events)
+      }
+    }
+  }
+
+  StatementRow { earned, taken_back: taken, net: earned - taken }
+}
+
+test "statements match the model, and those of adjoining periods add up" (
+  sample: Sample,
+  weighting: Weighting,
+  requests: List<Request>,
+  boundaries: [Boundary; 3],
+  is_open: [Bool; 2],
+) {
+  model = Model.of(sample)
+  history = link(model.events, model.outcomes, model.policy)
+  refunds = good_refunds(requests, history.outcomes)
+  cuts = boundaries.sorted()
+  start: Int? = if is_open[0] { none } else { cuts[0] }
+  end: Int? = if is_open[1] { none } else { cuts[2] }
+
+  rows = [days(start, cuts[1]), days(cuts[1], end), days(start, end)].map(period => {
+    statement = history.statement(weighting.rule(), refunds, period)
+    expect statement.by_kind.keys() == model.policy.lookbacks.keys()
+    expect statement.unattributed == row(history, weighting, refunds, period, none)
+    for kind in Kind.all {
+      expect statement.by_kind[kind.name] == row(history, weighting, refunds, period, kind)
+    }
+
+    statement.by_kind.values() + [statement.unattributed]
+  })
+
+  for at, both in rows[2] {
+    expect both.earned == rows[0][at].earned + rows[1][at].earned
+    expect both.taken_back == rows[0][at].taken_back + rows[1][at].taken_back
+    expect both.net == rows[0][at].net + rows[1][at].net
   }
 }

@@ -1,0 +1,97 @@
+import attribution {
+  History, Period, PeriodError, Policy, Refund, RefundError, Step, TooLarge, link,
+}
+import ./charity { call, day, days, gift, letter, monthly, refund }
+
+const most = Int.max_value()
+const zeros = (0, 0, 0)
+const using_up = Policy { ..monthly, uses_up_events: true }
+
+// What was earned, what was taken back and the net, for letters, calls and what's unattributed.
+fn rows(history: History, refunds: [Refund], period: Period) -> List<(Int, Int, Int)> {
+  statement = history.statement(:even, refunds, period)
+  expect statement.by_kind.keys() == ["letter", "call"]
+  (statement.by_kind.values() + [statement.unattributed]).map(
+    row => (row.earned, row.taken_back, row.net)
+  )
+}
+
+test "a refund is charged to the letter that earned the gift, and not to a later call" {
+  history = link([letter(1), call(8)], [gift(5, 10_000), gift(11, 3_000)], using_up)
+  expect rows(history, [refund(10, 10_000)], days())
+    == [(10_000, 10_000, 0), (3_000, 0, 3_000), zeros]
+}
+
+test "every net is 0 once a gift has been refunded in full" {
+  history = link([letter(1), call(2), letter(3)], [gift(4, 100)], monthly)
+  expect rows(history, [refund(9, 49), refund(6, 50), refund(6, 1)], days())
+    == [(67, 67, 0), (33, 33, 0), zeros]
+}
+
+test "refunds before the period count toward what each event holds" {
+  history = link([letter(1), call(2)], [gift(4, 2)], monthly)
+  refunds = [refund(9, 1), refund(6, 1)]
+  expect rows(history, refunds, days(5, 7)) == [zeros, (0, 1, -1), zeros]
+  expect rows(history, refunds, days(7)) == [(0, 1, -1), zeros, zeros]
+}
+
+test "an unattributed gift and its refund are in the unattributed row" {
+  history = link([letter(4)], [gift(3, 500)], monthly)
+  expect rows(history, [refund(5, 200)], days()) == [zeros, zeros, (500, 200, 300)]
+}
+
+fn two_gifts() -> History {
+  link([letter(1), call(2), call(12)], [gift(10, 1_000), gift(20, 600)], using_up)
+}
+
+test "a period includes its start and excludes its end, for gifts and refunds alike" {
+  refunds = [refund(20, 400)]
+  expect rows(two_gifts(), refunds, days(end: 20)) == [(500, 0, 500), (500, 0, 500), zeros]
+  expect rows(two_gifts(), refunds, days(20, 30)) == [(0, 200, -200), (600, 200, 400), zeros]
+}
+
+test "an empty period has only zeros, and one that ends before it starts is refused" {
+  refunds = [refund(20, 400)]
+  expect rows(two_gifts(), refunds, days(20, 20)) == [zeros, zeros, zeros]
+
+  backward = each(days(30, 20), Period { start: day(20), end: day(20) - 1us })
+  expect rows(two_gifts(), refunds, backward) fails PeriodError {}
+}
+
+fn negative(_step: Step) -> Int { -1 }
+
+test "bad refunds and bad rules are refused whatever the period" {
+  history = link([letter(1)], [gift(5, 100)], monthly)
+  period = each(days(end: 2), days(2, 2), days(30, 20))
+  refunds = [refund(6, 60), refund(7, each(41, most))]
+  expect rows(history, refunds, period) fails RefundError { refund: 1, reason: :above_value }
+  expect history.statement(:recency(0s), [], period) fails :half_life_not_positive(_)
+  expect history.statement(:custom(negative), [], period) fails :negative_weight(-1)
+}
+
+test "a statement is only too large if one of its own figures is" {
+  history = link([letter(1)], [gift(2, most), gift(3, most)], monthly)
+  refunds = [refund(4, 1), refund(5, most - 1)]
+  expect rows(history, refunds, days(end: 3)) == [(most, 0, most), zeros, zeros]
+  expect rows(history, refunds, days(3)) == [(most, most, 0), zeros, zeros]
+  expect rows(history, refunds, days()) fails TooLarge {}
+}
+
+test "what's taken back and the net have to fit too, in any row" {
+  events = List.filled(each(0, 1), letter(1))
+  history = link(events, [gift(2, most), gift(2, most), gift(6, -2)], monthly)
+  refunds = [refund(5, 1, outcome: 1), refund(7, most - 1), refund(8, 1)]
+  expect rows(history, refunds, days(5, 8)) fails TooLarge {}
+  expect rows(history, refunds, days(6, 8)).has((-2, most - 1, Int.min_value()))
+  expect rows(history, refunds, days(6)) fails TooLarge {}
+
+  // Here the net would fit, and so would what's earned.
+  late = link(events, [gift(2, most), gift(6, 5)], monthly)
+  expect rows(late, [refund(7, most), refund(7, 1, outcome: 1)], days(6)) fails TooLarge {}
+}
+
+test "a negative outcome counts as earned, and a figure may be too large along the way" {
+  history = link([letter(1)], [gift(2, most), gift(3, 1), gift(4, -1)], monthly)
+  expect rows(history, [], days()) == [(most, 0, most), zeros, zeros]
+  expect rows(history, [], days(4)) == [(-1, 0, -1), zeros, zeros]
+}
