@@ -163,6 +163,21 @@ pub fn History.statement(self, rule: Rule, refunds: [Refund], period: Period) ->
   statements.draw_up(earned, taken_back, kinds)
 }
 
+// Shows each kind's net for the period under each of the rules.
+pub fn History.compare_period(
+  self,
+  candidates: [Rule],
+  refunds: [Refund],
+  period: Period,
+) -> Comparison fails RefundError | RuleError | PeriodError | TooLarge {
+  // Each statement checks these too, but there may be no rules.
+  refunding.check(refunds, @outcomes)
+  period.check()
+
+  columns = candidates.map(rule => statements.nets(@statement(rule, refunds, period)))
+  comparison.side_by_side(columns, @policy.lookbacks.keys())
+}
+
 pub spec fn History.is_divided_by(self, divided: [Split]) -> Bool {
   divided.size == @outcomes.size and every at, split in divided {
     split.total() == @outcomes[at].value and split.follows(@trails[at])

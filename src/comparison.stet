@@ -4,7 +4,7 @@ import ./totals { Totals, are_distinct }
 // `by_kind` has the same kinds, in the same order, as each rule's Totals.
 pub data Comparison { by_kind: Map<Text, Row>, unattributed: Row }
 
-// A total under each rule, in the order that the rules were given.
+// A total, or a period's net, under each rule, in the order that the rules were given.
 pub data Row { amounts: List<Int> }
 
 // How much the choice of rule matters: the highest amount less the lowest. That can be too large

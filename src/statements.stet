@@ -57,3 +57,9 @@ pub fn draw_up(earned: Totals, taken_back: Totals, kinds: [Text]) -> Statement f
 fn StatementRow.of(earned: Int, taken_back: Int) -> StatementRow fails TooLarge {
   StatementRow { earned, taken_back, net: earned.checked_sub(taken_back) else fail TooLarge {} }
 }
+
+pub fn nets(statement: Statement) -> Totals {
+  var by_kind = Map<Text, Int>()
+  for kind, row in statement.by_kind { by_kind[kind] = row.net }
+  Totals { by_kind, unattributed: statement.unattributed.net }
+}

@@ -193,3 +193,33 @@ test "statements match the model, and those of adjoining periods add up" (
     expect both.net == rows[0][at].net + rows[1][at].net
   }
 }
+
+test "a comparison for a period matches the model's nets" (
+  sample: Sample,
+  weightings: [Weighting; 3],
+  requests: List<Request>,
+  start: Boundary,
+  length: Boundary,
+) {
+  model = Model.of(sample)
+  history = link(model.events, model.outcomes, model.policy)
+  (refunds, period) = (good_refunds(requests, history.outcomes), days(start, start + length))
+  rules = weightings.map(weighting => weighting.rule())
+  comparison = history.compare_period(rules, refunds, period)
+  expect comparison.unattributed.amounts
+    == weightings.map(weighting => row(history, weighting, refunds, period, none).net)
+  for kind in Kind.all {
+    expect comparison.by_kind[kind.name].amounts
+      == weightings.map(weighting => row(history, weighting, refunds, period, kind).net)
+  }
+}
+
+test "with no refunds and both ends open, the nets are the totals" (
+  sample: Sample,
+  weightings: [Weighting; 3],
+) {
+  model = Model.of(sample)
+  history = link(model.events, model.outcomes, model.policy)
+  rules = weightings.map(weighting => weighting.rule())
+  expect history.compare_period(rules, [], days()) == history.compare(rules)
+}

@@ -1,5 +1,5 @@
 import attribution {
-  History, Period, PeriodError, Policy, Refund, RefundError, Step, TooLarge, link,
+  History, Period, PeriodError, Policy, Refund, RefundError, Rule, Step, TooLarge, link,
 }
 import ./charity { call, day, days, gift, letter, monthly, refund }
 
@@ -94,4 +94,26 @@ test "a negative outcome counts as earned, and a figure may be too large along t
   history = link([letter(1)], [gift(2, most), gift(3, 1), gift(4, -1)], monthly)
   expect rows(history, [], days()) == [(most, 0, most), zeros, zeros]
   expect rows(history, [], days(4)) == [(-1, 0, -1), zeros, zeros]
+}
+
+test "a comparison for a period has each rule's nets" {
+  comparison = two_gifts().compare_period([:first, :last], [refund(20, 400)], days(20, 30))
+  expect comparison.by_kind.keys() == ["letter", "call"]
+  expect comparison.by_kind.values().map(row => row.amounts) == [[-400, 0], [600, 200]]
+  expect comparison.by_kind.values().map(row => row.spread()) == [400, 400]
+  expect comparison.unattributed.amounts == [0, 0]
+}
+
+test "a comparison refuses bad refunds and a backward period, even if it has no rules" {
+  rules = List.filled(each(0, 1), Rule.even)
+  history = two_gifts()
+  expect history.compare_period(rules, [], days(20, 20)).unattributed.amounts.size == rules.size
+  expect history.compare_period(rules, [], days(30, 20)) fails PeriodError {}
+  expect history.compare_period(rules, [refund(9, 1)], days(end: 2)) fails RefundError { .. }
+}
+
+test "a comparison is refused if any rule's statement is" {
+  history = link([letter(1)], [gift(2, most), gift(3, most)], monthly)
+  expect history.compare_period([:even, :custom(negative)], [], days(9)) fails :negative_weight(-1)
+  expect history.compare_period([:even], [refund(4, most)], days()) fails TooLarge {}
 }
