@@ -1,7 +1,10 @@
 // Runs large histories through the package, including shapes on which a search of all events for
 // each outcome would take hours.
-import attribution { Event, Outcome, Policy, Positions, Rule }
+import attribution { Event, History, Outcome, Period, Policy, Positions, Refund, Rule }
 import random
+
+const year = 365 * 24 * 3600
+const usual = Policy { lookbacks: Map.of_pairs([("letter", 24h * 180), ("call", 24h * 30)]) }
 
 fn second(number: Int) -> Moment { Moment.epoch() + 1s * number }
 
@@ -29,23 +32,26 @@ fn run(
   history.trails.sum(trail => trail.size)
 }
 
-fn many_subjects() {
-  var rng = random.new(1)
-  year = 365 * 24 * 3600
-  events = List.filled_by(1_000_000, _ => Event {
+fn many_events(edit rng: random.Rng) -> List<Event> {
+  List.filled_by(1_000_000, _ => Event {
     subject: "donor {rng.below(100_000)}",
     kind: if rng.below(4) == 0 { "call" } else { "letter" },
     time: second(rng.below(year)),
   })
+}
 
-  outcomes = List.filled_by(200_000, _ => Outcome {
+fn many_outcomes(edit rng: random.Rng) -> List<Outcome> {
+  List.filled_by(200_000, _ => Outcome {
     subject: "donor {rng.below(100_000)}",
     time: second(rng.below(year)),
     value: rng.below(50_000),
   })
+}
 
-  policy = Policy { lookbacks: Map.of_pairs([("letter", 24h * 180), ("call", 24h * 30)]) }
-  if run("many subjects", events, outcomes, policy) == 0 { panic("nothing was linked") }
+fn many_subjects() {
+  var rng = random.new(1)
+  (events, outcomes) = (many_events(edit rng), many_outcomes(edit rng))
+  if run("many subjects", events, outcomes, usual) == 0 { panic("nothing was linked") }
 }
 
 fn one_busy_subject() {
@@ -68,8 +74,47 @@ fn one_long_trail() {
   if run("one long trail", events, [gift], policy) != count { panic("no kind is a repeat") }
 }
 
+fn run_refunds(title: Str, history: History, refunds: [Refund]) {
+  start = Clock.monotonic()
+  taken = history.take_back(:recency(24h * 30), refunds)
+  statement = history.statement(:even, refunds, Period {})
+  comparison = history.compare_period([:first, :last], refunds, Period { start: second(year / 2) })
+  Console.print("{title}: taken back, stated and compared in {Clock.monotonic() - start}")
+
+  for index, split in taken {
+    parts = split.credits.sum(credit => credit.amount) + split.unattributed
+    if parts != refunds[index].amount { panic("a refund's parts don't add up") }
+  }
+
+  net = history.outcomes.sum(outcome => outcome.value) - refunds.sum(refund => refund.amount)
+  if statement.by_kind.values().sum(row => row.net) + statement.unattributed.net != net {
+    panic("a statement's nets don't add up")
+  }
+
+  rows = comparison.by_kind.values() + [comparison.unattributed]
+  if rows.sum(row => row.amounts[0]) != rows.sum(row => row.amounts[1]) {
+    panic("the rules disagree on a period's whole net")
+  }
+}
+
+fn many_refunds() {
+  var rng = random.new(2)
+  events = many_events(edit rng)
+  outcomes = many_outcomes(edit rng).map(gift => Outcome { ..gift, value: gift.value + 1_000_000 })
+  history = attribution.link(events, outcomes, usual)
+  largest = history.trails.find_max_by(trail => trail.size) else panic("there are outcomes")
+  for title in ["refunds of many gifts", "refunds of one gift"] {
+    run_refunds(title, history, List.filled_by(100_000, _ => {
+      outcome = if title == "refunds of one gift" { largest } else { rng.below(200_000) }
+      time = history.outcomes[outcome].time + 1s * rng.below(year)
+      Refund { outcome, time, amount: 1 + rng.below(10) }
+    }))
+  }
+}
+
 fn main() {
   many_subjects()
   one_busy_subject()
   one_long_trail()
+  many_refunds()
 }

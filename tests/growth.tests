@@ -1,7 +1,7 @@
 // The time that a call takes has to go by the size of its input and of the trails. These tests take
 // seconds if it does, and run far past Stet's time limit if it goes by events times outcomes.
-import attribution { Event, Outcome, Policy, Repeats, Rule, Step, link }
-import ./charity { day, gift, letter, usual }
+import attribution { Event, Outcome, Policy, Refund, Repeats, Rule, Step, link }
+import ./charity { day, days, gift, letter, usual }
 
 const count = 100_000
 
@@ -58,4 +58,18 @@ test "short trails are credited quickly, however many kinds and weights there ar
   policy = Policy { lookbacks: busy_lookbacks(events), uses_up_events: true }
   comparison = link(events, gifts(), policy).compare(rules)
   expect comparison.by_kind["letter"].amounts == List.filled(rules.size, 90 * count)
+}
+
+test "a gift's earlier refunds aren't gone over again for each one" {
+  history = link([letter(1), letter(2), letter(3)], [gift(4, 3 * count)], usual)
+  refunds = List.filled_by(count, n => Refund { outcome: 0, time: day(9) - 1s * n, amount: 3 })
+  expect history.statement(:even, refunds, days(5)).by_kind["letter"].net == -3 * count
+}
+
+test "refunds of many gifts are stated quickly, however many kinds there are" {
+  events = busy_events()
+  policy = Policy { lookbacks: busy_lookbacks(events), uses_up_events: true }
+  refunds = List.filled_by(count, n => Refund { outcome: n, time: day(9), amount: 40 })
+  comparison = link(events, gifts(), policy).compare_period([:even], refunds, days())
+  expect comparison.by_kind["letter"].amounts == [54 * count]
 }
