@@ -87,6 +87,11 @@ pub fn History.credit(self, rule: Rule) -> List<Split> fails RuleError {
     }
   }
 
+  // A gift's credits can be taken back.
+  claim if succeeds {
+    every at, outcome in @outcomes { outcome.value < 0 or result[at].is_refundable() }
+  }
+
   // A valid rule is accepted, unless it gives some event a weight that can't be used.
   claim succeeds
     == (rules.is_valid(rule, @events) and every at, outcome in @outcomes {
@@ -144,6 +149,14 @@ pub fn History.compare(self, candidates: [Rule]) -> Comparison fails RuleError |
 // order as the refunds, which apply in order of time.
 pub fn History.take_back(self, rule: Rule, refunds: [Refund]) -> List<Split>
     fails RefundError | RuleError {
+  // Each refund is shared among its outcome's trail, by what each event held just before it.
+  claim if succeeds {
+    @credit(rule) returns earned and refunding.are_taken_from(result, refunds, earned)
+  }
+
+  // It only refuses bad refunds, and what `credit` does.
+  claim succeeds == (refunding.are_valid(refunds, @outcomes) and @credit(rule) returns _)
+
   refunding.check(refunds, @outcomes)
   refunding.take_back(refunds, @credit(rule))
 }
@@ -151,6 +164,30 @@ pub fn History.take_back(self, rule: Rule, refunds: [Refund]) -> List<Split>
 // What each kind earned from the period's outcomes, and gave back for the period's refunds.
 pub fn History.statement(self, rule: Rule, refunds: [Refund], period: Period) -> Statement
     fails RefundError | RuleError | PeriodError | TooLarge {
+  claim if succeeds { result.by_kind.keys() == @policy.lookbacks.keys() }
+
+  // It adds up the credits of the outcomes in the period, and what the refunds in it take back.
+  claim if succeeds and @credit(rule) returns divided and @take_back(rule, refunds) returns taken {
+    result.sums_up(
+      period.counted(divided, @outcomes.map(outcome => outcome.time)),
+      period.counted(taken, refunds.map(refund => refund.time)),
+      @events,
+    )
+  }
+
+  // It only refuses what `take_back` does, a backward period, and a figure that doesn't fit.
+  claim if succeeds { @take_back(rule, refunds) returns _ }
+  claim if @credit(rule) returns divided and @take_back(rule, refunds) returns taken {
+    succeeds
+      == (period.is_valid()
+        and statements.figures_fit(
+          period.counted(divided, @outcomes.map(outcome => outcome.time)),
+          period.counted(taken, refunds.map(refund => refund.time)),
+          @events,
+          @policy.lookbacks.keys(),
+        ))
+  }
+
   // The whole history is credited and refunded, so that no period hides a bad rule or refund.
   refunding.check(refunds, @outcomes)
   divided = @credit(rule)
@@ -170,6 +207,21 @@ pub fn History.compare_period(
   refunds: [Refund],
   period: Period,
 ) -> Comparison fails RefundError | RuleError | PeriodError | TooLarge {
+  claim if succeeds { result.has_shape(@policy.lookbacks.keys(), candidates.size) }
+
+  // Each column has the nets of that rule's statement.
+  claim if succeeds {
+    every at, rule in candidates {
+      @statement(rule, refunds, period) returns statement
+        and result.has_column(at, statements.nets(statement))
+    }
+  }
+
+  claim succeeds
+    == (refunding.are_valid(refunds, @outcomes)
+      and period.is_valid()
+      and every rule in candidates { @statement(rule, refunds, period) returns _ })
+
   // Each statement checks these too, but there may be no rules.
   refunding.check(refunds, @outcomes)
   period.check()

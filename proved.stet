@@ -1,7 +1,9 @@
 // The package's promises, stated of the credits that a caller gets. Their claims use none of its
 // own definitions, so that a mistake in one of those can't hide here too.
-import ./attribution { History, Positions, Rule, Split, Step }
+import ./attribution { History, Period, Positions, Refund, Rule, Split, StatementRow, Step }
+import ./src/refunds as refunding
 import ./src/rules
+import ./src/statements
 
 pub proof fn credits_add_up_to_the_value(history: History, rule: Rule) {
   claim if history.credit(rule) returns splits {
@@ -165,7 +167,7 @@ proof fn a_common_factor_cancels(amount: Int, value: Int, weight: Int, whole: In
   claim is_share(amount, value, weight, whole)
 }
 
-// No event is charged for a gift or paid for a refund, and none gets more than there is.
+// No event is charged for a gift or paid for a negative outcome, and none gets more than there is.
 pub proof fn a_credit_is_between_zero_and_the_value(history: History, rule: Rule, at: Size) {
   require at < history.outcomes.size
 
@@ -180,6 +182,127 @@ pub proof fn recency_leaves_nothing_unattributed(history: History, half_life: Du
   require at < history.outcomes.size and history.trails[at].size > 0
 
   claim if history.credit(:recency(half_life)) returns splits { splits[at].unattributed == 0 }
+}
+
+// A refund lists the events in its outcome's trail, and its parts add up exactly to its amount.
+pub proof fn a_refund_adds_up(history: History, rule: Rule, refunds: [Refund], index: Size) {
+  require index < refunds.size
+
+  claim if history.take_back(rule, refunds) returns taken {
+    (parts, trail) = (taken[index], history.trails[refunds[index].outcome])
+    parts.credits.sum(credit => credit.amount) + parts.unattributed == refunds[index].amount
+      and parts.unattributed >= 0
+      and parts.credits.size == trail.size
+      and every position, credit in parts.credits {
+        credit.event == trail[position] and credit.amount >= 0
+      }
+  }
+}
+
+// Over all of an outcome's refunds, an event gives back no more than it earned from that outcome.
+pub proof fn no_event_gives_back_more_than_it_earned(
+  history: History,
+  rule: Rule,
+  refunds: [Refund],
+  index: Size,
+  position: Size,
+) {
+  require index < refunds.size
+
+  claim if history.credit(rule) returns splits
+      and history.take_back(rule, refunds) returns taken
+      and position < taken[index].credits.size {
+    at = refunds[index].outcome
+    splits[at].credits[position].amount >= range_list(0, refunds.size).sum(other => {
+      if refunds[other].outcome == at and taken[other].credits.get(position) is some(credit) {
+        credit.amount
+      } else {
+        0
+      }
+    })
+  }
+
+  if history.credit(rule) returns splits
+      and history.take_back(rule, refunds) returns taken
+      and position < taken[index].credits.size {
+    at = refunds[index].outcome
+    prove refunding.is_taken_from(index, taken, refunds, splits)
+    prove taken[index].part(position) >= 0
+    prove refunding.given_back(refunds, taken, at, position) <= splits[at].part(position)
+    prove every other in 0..refunds.size { refunding.is_taken_from(other, taken, refunds, splits) }
+    sum_same(
+      range_list(0, refunds.size),
+      other => refunding.part_of(other, refunds, taken, at, position),
+      other => {
+        if refunds[other].outcome == at and taken[other].credits.get(position) is some(credit) {
+          credit.amount
+        } else {
+          0
+        }
+      },
+    )
+  }
+}
+
+// A refund is wholly unattributed if its outcome was, and otherwise none of it is.
+pub proof fn a_refund_is_unattributed_as_its_outcome_was(
+  history: History,
+  rule: Rule,
+  refunds: [Refund],
+  index: Size,
+) {
+  require index < refunds.size
+
+  claim if history.credit(rule) returns splits and history.take_back(rule, refunds) returns taken {
+    was_unattributed = splits[refunds[index].outcome].unattributed != 0
+    taken[index].unattributed == if was_unattributed { refunds[index].amount } else { 0 }
+  }
+}
+
+spec fn add_up_to(first: StatementRow, second: StatementRow, both: StatementRow) -> Bool {
+  first.earned + second.earned == both.earned
+    and first.taken_back + second.taken_back == both.taken_back
+    and first.net + second.net == both.net
+}
+
+pub proof fn adjoining_statements_add_up(
+  history: History,
+  rule: Rule,
+  refunds: [Refund],
+  start: Moment?,
+  cut: Moment,
+  end: Moment?,
+) {
+  claim if history.statement(rule, refunds, Period { start, end: cut }) returns first
+      and history.statement(rule, refunds, Period { start: cut, end }) returns second
+      and history.statement(rule, refunds, Period { start, end }) returns both {
+    add_up_to(first.unattributed, second.unattributed, both.unattributed)
+      and every kind, row in both.by_kind {
+        add_up_to(first.by_kind[kind], second.by_kind[kind], row)
+      }
+  }
+
+  if history.statement(rule, refunds, Period { start, end: cut }) returns _
+      and history.statement(rule, refunds, Period { start: cut, end }) returns _
+      and history.credit(rule) returns splits
+      and history.take_back(rule, refunds) returns taken {
+    statements.each_counts_once(
+      start,
+      cut,
+      end,
+      splits,
+      history.outcomes.map(outcome => outcome.time),
+      history.events,
+    )
+    statements.each_counts_once(
+      start,
+      cut,
+      end,
+      taken,
+      refunds.map(refund => refund.time),
+      history.events,
+    )
+  }
 }
 
 // A caller's release proves claims again, with that caller's own rules. This has them proved for

@@ -17,6 +17,18 @@ pub spec fn Split.follows(self, trail: [Size]) -> Bool {
   @credits.size == trail.size and every at, credit in @credits { credit.event == trail[at] }
 }
 
+// The credit at a position in the trail, or at the position after its end, the unattributed part.
+pub spec fn Split.part(self, at: Int) -> Int {
+  if @credits.get(at) is some(credit) { credit.amount } else { @unattributed }
+}
+
+// Nothing is negative, and either the events have it all or they have none of it.
+pub spec fn Split.is_refundable(self) -> Bool {
+  @unattributed >= 0 and every credit in @credits {
+    credit.amount >= 0 and (credit.amount == 0 or @unattributed == 0)
+  }
+}
+
 // Each credit is less than one unit from its exact share. If no event has any weight, then none
 // earns anything, and only then is the value unattributed.
 pub spec fn Split.is_fair(self, value: Int, weights: [Int]) -> Bool {
@@ -36,6 +48,7 @@ pub fn divide(value: Int, trail: [Size], weights: [Int]) -> Split {
   claim result.total() == value
   claim result.follows(trail)
   claim result.is_fair(value, weights)
+  claim if value >= 0 { result.is_refundable() }
 
   shares = Units.units(value).split_by_weights(weights) else return Split {
     credits: trail.map(event => Credit { event, amount: 0 }),

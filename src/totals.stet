@@ -23,7 +23,7 @@ pub spec fn Totals.total(self) -> Int {
   @by_kind.entry_list().sum(entry => entry.value) + @unattributed
 }
 
-spec fn earned(kind: Str, credits: [Credit], events: [Event]) -> Int {
+pub spec fn earned(kind: Str, credits: [Credit], events: [Event]) -> Int {
   credits.sum(credit => if events.get(credit.event) is some(event) and event.kind == kind {
     credit.amount
   } else {
@@ -38,7 +38,7 @@ pub spec fn all_fit(splits: [Split], events: [Event], kinds: [Text]) -> Bool {
   }
 }
 
-spec fn fits(total: Int) -> Bool { Int.min_value() <= total <= Int.max_value() }
+pub spec fn fits(total: Int) -> Bool { Int.min_value() <= total <= Int.max_value() }
 
 pub spec fn are_distinct(kinds: [Text]) -> Bool {
   every j in 0..kinds.size {
