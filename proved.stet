@@ -227,9 +227,6 @@ pub proof fn no_event_gives_back_more_than_it_earned(
       and position < taken[index].credits.size {
     at = refunds[index].outcome
     prove refunding.is_taken_from(index, taken, refunds, splits)
-    prove taken[index].part(position) >= 0
-    prove refunding.given_back(refunds, taken, at, position) <= splits[at].part(position)
-    prove every other in 0..refunds.size { refunding.is_taken_from(other, taken, refunds, splits) }
     sum_same(
       range_list(0, refunds.size),
       other => refunding.part_of(other, refunds, taken, at, position),

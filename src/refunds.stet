@@ -151,6 +151,7 @@ pub fn take_back(refunds: [Refund], take held: List<Split>) -> List<Split> {
         and (split.is_refundable() or not earned[at].is_refundable())
     }
 
+    // `states` has what was held before each turn, so that the turns can be added up afterward.
     invariant every done in 0..turn {
       is_step(states[done], refunds[turns[done]], taken[turns[done]], states[done + 1])
     }

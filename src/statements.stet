@@ -90,7 +90,6 @@ pub fn Period.add_up(
   var counted = List<Split>()
   for at, split in splits {
     invariant counted == @counted(splits[..at], times)
-    invariant every done in counted { are_listed(done.credits, events, kinds) }
 
     if @has(times[at]) { counted.push(split) }
   }

@@ -121,20 +121,12 @@ proof fn running_totals(turns: [Size], refunds: [Refund]) {
     }
   }
 
+  // The turns are the same refunds in another order.
   prove every outcome: Int {
     refunded_by(turns, refunds, outcome) == refunded(refunds, outcome)
   } by {
     permutation_sum(turns, range_list(0, refunds.size), index => amount_of(index, refunds, outcome))
-    refunded_by_index(refunds, refunds.size, outcome)
   }
-}
-
-proof fn refunded_by_index(refunds: [Refund], count: Int, outcome: Int) {
-  require 0 <= count <= refunds.size
-  claim range_list(0, count).sum(index => amount_of(index, refunds, outcome))
-    == refunded(refunds[..count], outcome)
-
-  if count > 0 { refunded_by_index(refunds, count - 1, outcome) }
 }
 
 // The refunds that have had their turns are just those that apply before the next.
@@ -144,6 +136,7 @@ proof fn done_are_earlier(turns: [Size], refunds: [Refund], turn: Int, figure: f
     if applies_before(refunds, index, turns[turn]) { figure(index) } else { 0 }
   })
 
+  // Take the second sum in order of turns. It has all of the earlier figures, and none of the rest.
   permutation_sum(turns, range_list(0, refunds.size), index => {
     if applies_before(refunds, index, turns[turn]) { figure(index) } else { 0 }
   })
@@ -212,7 +205,6 @@ proof fn step_takes_back(
 
   index = turns[turn]
   outcome = refunds[index].outcome
-  prove every done in 0..=turn { states[done].size == states[0].size }
   held_at(states, turns, refunds, taken, turn, outcome)
   held_at(states, turns, refunds, taken, turns.size, outcome)
   done_are_earlier(turns, refunds, turn, other => amount_of(other, refunds, outcome))
