@@ -184,6 +184,10 @@ test "statements match the model, and those of adjoining periods add up" (
       expect statement.by_kind[kind.name] == row(history, weighting, refunds, period, kind)
     }
 
+    // Refunds that come after a period has closed don't change it.
+    known = refunds.filter(refund => refund.time < (period.end else day(99)))
+    expect history.statement(weighting.rule(), known, period) == statement
+
     statement.by_kind.values() + [statement.unattributed]
   })
 
