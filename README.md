@@ -28,7 +28,7 @@ fn main() {
 }
 ```
 
-demo/main.stet is a longer program to start from.
+demo/main.stet is a longer program to start from. If gifts can be refunded, see [Refunds](#refunds).
 
 | Call | What it returns |
 |-|-|
@@ -36,6 +36,9 @@ demo/main.stet is a longer program to start from.
 | `history.credit(rule)` | A `Split` for each outcome: its `credits`, and its `unattributed` part. |
 | `history.totals(rule)` | The credits added up `by_kind`, and the `unattributed` total. |
 | `history.compare(rules)` | A row for each kind, and one for what's unattributed. A row has the `amounts` under each rule, and the `spread()` from the lowest to the highest. |
+| `history.take_back(rule, refunds)` | A `Split` for each refund, in your list's order: what it takes back from each event in its outcome's trail, and its `unattributed` part. |
+| `history.statement(rule, refunds, period)` | A row for each kind, and one for what's unattributed. A row has what was `earned` in the period, what was `taken_back`, and the `net`. |
+| `history.compare_period(rules, refunds, period)` | The same rows as `compare`, with the nets of each rule's statement. |
 
 Results name events and outcomes by their indexes in your lists. Those needn't be sorted, and their order only settles ties in time. Subjects and kinds are compared exactly as they're spelled.
 
@@ -63,17 +66,47 @@ For example, this gives each event a score of your own:
 fn score(step: attribution.Step, scores: List<Int>) -> Int { scores[step.event_index] }
 ```
 
-If a trail is empty, or all its weights are 0, the whole value is unattributed. Otherwise each share is rounded toward 0, and the spare units go to the largest remainders, the earlier event winning a tie. That favors early events when values are tiny, so use small units: cents, or 1,000,000 for each outcome if you're only counting them.
+If a trail is empty, or all its weights are 0, the whole value is unattributed. Otherwise each share is rounded toward 0, and the spare units go to the largest remainders, the earlier event winning a tie. They don't carry over to other outcomes. That favors early events when values are tiny, so use small units: cents, or 1,000,000 for each outcome if you're only counting them.
 
 Recency's weights are calculated in floating point. In a trail of n events, each credit is still less than one unit from its exact share while |value| × n² is at most 10^15, such as 10^13 among 10 events. Beyond that it may be off by up to |value| × n / 10^15 more. Remainders that close to a tie may be settled either way, but the credits always add up exactly.
+
+## Refunds
+If a cheque bounces or a gift is returned, **give a `Refund`, and not a negative outcome.** An outcome worth 0 or less is an ordinary one, which finds a trail of its own and can use events up. So the letter that earned the gift would keep its credit, and a later call would be charged. A refund is taken from the events that earned the gift. With the history above:
+
+```stet
+fn print_refund(history: attribution.History) {
+  // This returns 700 of the gift at index 0.
+  refunds = [attribution.Refund { outcome: 0, time: day(40), amount: 700 }]
+  for part in history.take_back(:recency(24h * 7), refunds)[0].credits {
+    Console.print("{history.events[part.event].kind} {part.amount}")  // 100, 200 and 400
+  }
+
+  month = attribution.Period { start: day(31), end: day(59) }
+  calls = history.statement(:recency(24h * 7), refunds, month).by_kind["call"]
+  Console.print("{calls.earned} {calls.taken_back} {calls.net}")  // 0 400 -400
+
+  comparison = history.compare_period([:first, :last], refunds, month)
+  Console.print("{comparison.by_kind["call"].amounts}")  // [0, -700]
+}
+```
+
+An outcome may have several refunds. They apply in order of time, and their order in your list only settles ties. What's left after each is divided in proportion to what each event held just before, and is rounded as credits are. The refund takes back the difference. If the outcome was unattributed, so is its refund.
+
+A refund may come at the very time of its outcome, or any time later, whatever the lookbacks. It uses up no event and frees none. `credit`, `totals` and `compare` take no account of refunds.
+
+A `Period` includes its `start` and excludes its `end`. Leave either out to keep it open, so `Period {}` is all time. An outcome counts at its own time, and so does a refund, so a late refund doesn't change a month that's closed. Link the whole history and **pass all of its refunds, whatever the period,** since earlier ones affect what each event still holds.
 
 ## What's refused
 - `link` fails with a `PolicyError` if an event's kind has no lookback, or a lookback is negative.
 - A rule fails with a `RuleError` if a weight is negative, an event's kind has no weight, a half-life isn't positive, or the weight of an end times the size of a trail's middle doesn't fit in an Int.
-- `totals` and `compare` fail with `TooLarge` if a total doesn't fit in an Int.
+- Refunds fail with a `RefundError` if one names no outcome, has an amount of 0 or less, is earlier than its outcome, or brings that outcome's refunds above its value. Its `refund` is the index of one at fault, and its `reason` is `:no_outcome`, `:amount_not_positive`, `:before_outcome` or `:above_value`.
+- A period fails with a `PeriodError` if it ends before it starts. Bad refunds and bad rules are refused whatever the period.
+- `totals` and `compare` fail with `TooLarge` if a total doesn't fit in an Int. So does `statement` if one of its own figures doesn't, and `compare_period` if that's so of any rule's statement.
 
 ## Size
 Linking a million events to 200,000 outcomes takes about a second, or two if the first of some repeats is kept, and under 200 MB. After a sort, time and memory go by the number of events in all trails, once repeats are collapsed. So a single subject with n events and m outcomes inside one lookback costs n × m, unless events are used up or its repeats collapse to short trails. Each event in a trail takes 8 bytes, and about 24 more while `credit`, `totals` or `compare` runs.
+
+With 100,000 refunds of that history, `take_back` or a statement takes under half a second, even if they're all of one gift. Each call credits the whole history, however short the period, and each refund costs as much as its outcome's trail. A statement also copies the splits that are in its period, so it can take about 50 bytes in all for each event in a trail, and 32 for each event that a refund lists.
 
 ## What's proved
 These hold for every call that returns. proved.stet states the main ones in a caller's terms.
@@ -95,17 +128,29 @@ These hold for every call that returns. proved.stet states the main ones in a ca
 - `totals` lists every kind in the policy, in order, with what its events earned. With the unattributed total, they add up to the value of all outcomes.
 - `compare` has a column for each rule, which is what `totals` reports for it. A row's `spread()` is its highest amount less its lowest.
 
+**Refunds**
+- A refund has a part for each event in its outcome's trail, in order. With the unattributed part, they're each 0 or more, and add up exactly to its amount.
+- Over all of an outcome's refunds, no event gives back more than it earned from that outcome.
+- Each part is less than one unit from its exact share of the refund, by what the event held after the refunds that apply before it.
+- A refund is wholly unattributed if its outcome was, and otherwise none of it is.
+
+**Statements**
+- A statement lists every kind in the policy, in order. Each row has what it earned from the outcomes in the period, what the refunds in the period took back from it, and the difference.
+- Statements for two adjoining periods add up, figure by figure, to the statement for both together.
+- `compare_period` has a column for each rule, with the nets of its statement.
+
 **Refusals and panics**
-- `link`, `credit`, `totals` and `compare` refuse just what's listed above.
+- `link`, `credit`, `totals`, `compare`, `take_back`, `statement` and `compare_period` refuse just what's listed above.
 - `link` never panics, unless memory runs out, and no index or lookup in the package can fail.
 
 The proofs take Stet's standard library as correct.
 
 ## What isn't
 These are only tested:
-- Who gets a spare unit, and that a negative value is divided as the positive one would be. Generated values and weights are compared with an exact model.
+- Who gets a spare unit, of a value or of what a refund leaves, and that a negative value is divided as the positive one would be. Generated values and weights are compared with an exact model.
 - Recency's weights, and the limits on their error that are given above. They're compared with a 128-bit model at those limits, at the largest values, and for half-lives from a microsecond to the longest.
-- Which error a refusal gives, and its words.
-- How long a call takes. Each policy is tried on a subject with 100,000 events and outcomes, if its trails are short.
+- That adding later refunds to the list leaves a closed period's statement exactly as it was.
+- Which error a refusal gives, which refund it names, and its words.
+- How long a call takes. Each policy is tried on a subject with 100,000 events and outcomes, if its trails are short. Refunds are tried at the size that's given above.
 
 Two things are checked at run time, and would panic: that a recency weight fits in an Int, and that a running total fits in 128 bits. If your custom function panics, so does the call that uses it.
