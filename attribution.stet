@@ -21,6 +21,7 @@ import ./src/totals
 
 pub type Event = records.Event
 pub type Outcome = records.Outcome
+pub type AnswerError = records.AnswerError
 pub type Policy = policies.Policy
 pub type PolicyError = policies.PolicyError
 pub type Repeats = repeats.Repeats
@@ -59,9 +60,10 @@ pub type History {
 
 // Finds each outcome's trail. The lists can be in any order, which only matters among equal times.
 pub fn link(take events: List<Event>, take outcomes: List<Outcome>, take policy: Policy) -> History
-    fails PolicyError {
+    fails PolicyError | AnswerError {
   claim never panics
-  claim succeeds == (old policy).covers(old events)
+  claim succeeds
+    == ((old policy).covers(old events) and records.answers_are_listed(old outcomes, old events))
   claim if succeeds {
     result.events == old events and result.outcomes == old outcomes
   }
@@ -69,6 +71,7 @@ pub fn link(take events: List<Event>, take outcomes: List<Outcome>, take policy:
   claim if succeeds { identical(result.policy, old policy) }
 
   policy.check(events)
+  records.check_answers(outcomes, events)
   trails = sweep.find_trails(events, outcomes, policy)
   History { events, outcomes, policy, trails }
 }

@@ -15,6 +15,11 @@ pub fn gift(on: Int, value: Int = 100, subject: Str = "Ann") -> Outcome {
   Outcome { subject, time: day(on), value }
 }
 
+// A gift that came with the reply code of the event at index `to`.
+pub fn reply(on: Int, to: Int, value: Int = 100) -> Outcome {
+  Outcome { ..gift(on, value), answers: to }
+}
+
 pub fn refund(on: Int, amount: Int, outcome: Int = 0) -> Refund {
   Refund { outcome, time: day(on), amount }
 }

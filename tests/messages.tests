@@ -1,5 +1,5 @@
 import attribution { Policy, Positions, Refund, Rule, link }
-import ./charity { call, days, gift, letter, refund, usual }
+import ./charity { call, days, gift, letter, refund, reply, usual }
 
 // What a caller would print if two of the largest gifts can't be totaled over four events.
 fn refusal(policy: Policy, rule: Rule) -> Text {
@@ -14,6 +14,15 @@ test "a refused policy names the kind that's at fault" {
     == "the kind call has no lookback"
   expect refusal(Policy { lookbacks: Map.of_pairs([("letter", 1h), ("call", -1h)]) }, :even)
     == "the lookback of call is negative"
+}
+
+fn answer_refusal(to: Int) -> Text {
+  _ = link([letter(1)], [gift(2), reply(2, to)], usual) catch problem { return "{problem}" }
+  "accepted"
+}
+
+test "a refused reply code names the outcome that's at fault" {
+  expect answer_refusal(7) == "outcome 1 answers an event that isn't in the list"
 }
 
 test "a refused rule names the setting that's at fault" {
