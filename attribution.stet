@@ -52,10 +52,9 @@ pub type History {
   pub readonly trails: List<List<Size>>,
 }
   claim @trails.size == @outcomes.size
-  // A trail has only eligible events that aren't used up, and all of them if it keeps its repeats.
-  claim every turn, trail in @trails { @policy.allows_trail(trail, @events, @outcomes, turn) }
-  // Of those events, it leaves out just the repeats that the policy collapses.
-  claim every turn, trail in @trails { @policy.collapses_to(trail, @events, @outcomes, turn) }
+  // A trail has only eligible events that aren't used up. Of those, it has just the one that its
+  // outcome names, or if that names none, all but the repeats that the policy collapses.
+  claim every turn, trail in @trails { @policy.gives_trail(trail, @events, @outcomes, turn) }
   claim every trail in @trails { records.is_oldest_first(trail, @events) }
 
 // Finds each outcome's trail. The lists can be in any order, which only matters among equal times.

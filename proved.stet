@@ -49,10 +49,11 @@ spec fn may_earn(history: History, index: Size, at: Size) -> Bool {
     and outcome.time - event.time <= lookback
 }
 
-// An eligible event has a credit, unless another outcome came first and used it up, or another
-// event of its kind stands in for it.
+// An eligible event has a credit, unless the outcome names another, another outcome came first and
+// used it up, or another event of its kind stands in for it.
 pub proof fn no_eligible_event_is_left_out(history: History, rule: Rule, at: Size, index: Size) {
   require may_earn(history, index, at)
+  require if history.outcomes[at].answers is some(named) { named == index }
 
   spec is_used_up = history.policy.uses_up_events and any other, rival in history.outcomes {
     may_earn(history, index, other)

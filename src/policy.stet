@@ -10,7 +10,8 @@ pub data Policy {
   // Repeats are collapsed among the events that an outcome could otherwise credit.
   repeats: Repeats = :keep_all,
   // Whether an outcome uses up every event that's eligible for it, even a collapsed repeat or one
-  // that earns nothing. Outcomes take turns by time, and then in the order that they're listed.
+  // that earns nothing, and whichever event it names. Outcomes take turns by time, and then in the
+  // order that they're listed.
   uses_up_events: Bool = false,
 }
 
@@ -68,6 +69,27 @@ pub spec fn Policy.is_available(self, event: Event, outcomes: [Outcome], turn: I
   }
 
   outcomes.get(turn) is some(outcome) and @is_eligible(event, outcome) and not is_used_up
+}
+
+// It's the right trail for `outcomes[turn]`. An outcome that names an event has that one alone, if
+// it's available, and otherwise none.
+pub spec fn Policy.gives_trail(
+  self,
+  trail: [Size],
+  events: [Event],
+  outcomes: [Outcome],
+  turn: Int,
+) -> Bool {
+  outcome = outcomes.get(turn) else return false
+  named = outcome.answers
+    else return @allows_trail(trail, events, outcomes, turn)
+      and @collapses_to(trail, events, outcomes, turn)
+
+  if events.get(named) is some(event) and @is_available(event, outcomes, turn) {
+    trail.size == 1 and trail[0] == named
+  } else {
+    trail.size == 0
+  }
 }
 
 // The trail has only events that are available to it. It has every one of them, or if repeats are

@@ -3,7 +3,7 @@ part proofs/stand_ins, proofs/sweep
 
 import ./kind_index
 import ./policy { Policy, has_earlier_turn }
-import ./records { Event, Outcome, are_same_kind, is_older, is_oldest_first }
+import ./records { Event, Outcome, answers_are_listed, are_same_kind, is_older, is_oldest_first }
 import ./repeats
 
 // An event, with its index in the caller's list and its kind's lookback.
@@ -28,6 +28,10 @@ fn Window.reaches(self, outcome: Outcome) -> Bool {
   @subject == outcome.subject and outcome.time - @time <= @lookback
 }
 
+fn Window.is_eligible(self, outcome: Outcome, policy: Policy) -> Bool {
+  @opens_before(outcome, policy.counts_same_time) and @reaches(outcome)
+}
+
 fn sorted_windows(events: [Event], policy: Policy) -> List<Window> {
   proved require policy.covers(events)
   claim are_windows(result, events, policy)
@@ -37,11 +41,27 @@ fn sorted_windows(events: [Event], policy: Policy) -> List<Window> {
   windows
 }
 
-// The outcomes' indexes, in the order that the sweep meets them.
-fn sorted_turns(outcomes: [Outcome]) -> List<Size> {
-  claim are_turns(result, outcomes)
+// Unless events are used up, an outcome that names one neither depends on the others nor affects
+// them. Sweeping it would go over all of its eligible events, for a trail of one.
+fn needs_sweep(outcome: Outcome, policy: Policy) -> Bool {
+  outcome.answers is none or policy.uses_up_events
+}
+
+// The event that the outcome names, if it's eligible. A reply code can't make an event eligible.
+fn named_trail(outcome: Outcome, events: [Event], policy: Policy) -> List<Size> {
+  proved require policy.covers(events)
+  proved require if outcome.answers is some(named) { 0 <= named < events.size }
+
+  window = Window.of(outcome.answers else return [], events, policy)
+  if window.is_eligible(outcome, policy) { [window.index] } else { [] }
+}
+
+// The indexes of the outcomes that the sweep meets, in that order.
+fn sorted_turns(outcomes: [Outcome], policy: Policy) -> List<Size> {
+  claim are_turns(result, outcomes, policy)
 
   var turns = List.filled_by(outcomes.size, index => Size(index))
+  turns.retain(index => needs_sweep(outcomes[index], policy))
   turns.sort_by(index => (outcomes[index].subject[..], outcomes[index].time, index))
   turns
 }
@@ -111,9 +131,7 @@ fn find_heirs(
     since = outcome.time - window.lookback
     index = kind_index.oldest_since(by_kind, events, events[window.index], since) else continue
     heir = Window.of(index, events, policy)
-    if heir.opens_before(outcome, policy.counts_same_time) and heir.reaches(outcome) {
-      heirs.push(heir)
-    }
+    if heir.is_eligible(outcome, policy) { heirs.push(heir) }
   }
 
   heirs
@@ -140,23 +158,21 @@ fn merge(edit open: List<Window>, heirs: [Window]) {
 
 // Returns a list of event indexes for each outcome, with the oldest event first.
 pub fn find_trails(events: [Event], outcomes: [Outcome], policy: Policy) -> List<List<Size>> {
-  proved require policy.covers(events)
+  proved require policy.covers(events) and answers_are_listed(outcomes, events)
   claim result.size == outcomes.size
-  claim every turn, trail in result { policy.allows_trail(trail, events, outcomes, turn) }
-  claim every turn, trail in result { policy.collapses_to(trail, events, outcomes, turn) }
+  claim every turn, trail in result { policy.gives_trail(trail, events, outcomes, turn) }
   claim every trail in result { is_oldest_first(trail, events) }
 
   windows = sorted_windows(events, policy)
-  turns = sorted_turns(outcomes)
+  turns = sorted_turns(outcomes, policy)
   has_heirs = policy.repeats.keeps_first() and not policy.uses_up_events
   by_kind = if has_heirs { kind_index.sorted(events) } else { [] }
 
-  var trails = List.filled(outcomes.size, List<Size>())
+  var trails = outcomes.map(outcome => named_trail(outcome, events, policy))
   var open = List<Window>(), next: Size = 0
   for at, turn in turns {
     invariant every done in 0..at {
-      policy.allows_trail(trails[turns[done]], events, outcomes, turns[done])
-        and policy.collapses_to(trails[turns[done]], events, outcomes, turns[done])
+      policy.gives_trail(trails[turns[done]], events, outcomes, turns[done])
     }
 
     invariant every trail in trails { is_oldest_first(trail, events) }
@@ -193,7 +209,11 @@ pub fn find_trails(events: [Event], outcomes: [Outcome], policy: Policy) -> List
     }
 
     prove if not policy.uses_up_events { now.is_kept_open(open) }
-    trails[turn] = trail
+    trails[turn] = match outcomes[turn].answers {
+      none => trail
+      // The named event may be a repeat, but it mustn't have been used up.
+      some(named) => found.filter(index => index == named)
+    }
   }
 
   trails

@@ -1,7 +1,126 @@
-import attribution { AnswerError, Event, Policy, link }
-import ./charity { call, gift, letter, monthly, reply }
+import attribution {
+  AnswerError, Credit, Event, History, Outcome, Policy, Positions, Repeats, Rule, Split, Step, link,
+}
+import ./charity { call, day, days, gift, letter, monthly, refund, reply, usual }
+
+const using_up = Policy { ..monthly, uses_up_events: true }
 
 fn mailing() -> List<Event> { [letter(1), letter(8), call(15)] }
+
+// The totals of letters, calls and what's unattributed.
+fn totals(history: History, rule: Rule = :even) -> (Int, Int, Int) {
+  all = history.totals(rule)
+  (all.by_kind["letter"], all.by_kind["call"], all.unattributed)
+}
+
+test "the named event is alone in the trail, and gets the whole value under each rule" {
+  history = link(mailing(), [reply(16, to: 1, value: 7_000)], monthly)
+  expect history.trails == [[1]]
+
+  rules: List<Rule> = [
+    :first,
+    :last,
+    :even,
+    :position(Positions { first: 40, middle: 20, last: 40 }),
+    :recency(24h * 7),
+  ]
+
+  for rule in rules { expect totals(history, rule) == (7_000, 0, 0) }
+
+  comparison = history.compare(rules)
+  expect (comparison.by_kind.values() + [comparison.unattributed]).map(row => row.spread())
+    == [0, 0, 0]
+}
+
+test "a gift that names nothing is still divided by the rule" {
+  history = link(mailing(), [reply(16, to: 1, value: 7_000), gift(17, 700)], monthly)
+  expect history.credit(:recency(24h * 7))[1].credits.map(credit => credit.amount)
+    == [100, 200, 400]
+  expect totals(history, :recency(24h * 7)) == (7_300, 400, 0)
+}
+
+test "a named event isn't collapsed as a repeat" {
+  (events, policy) =
+    ([call(15), letter(8), letter(1)], Policy { ..monthly, repeats: :last_of_kind })
+  history = link(events, [reply(16, to: 2, value: 500), gift(17, 300)], policy)
+  expect history.trails == [[2], [1, 0]]
+  expect totals(history) == (650, 150, 0)
+}
+
+test "any one of a run can be named under every policy" {
+  policy = Policy { ..monthly, repeats: each(Repeats.all), uses_up_events: each(false, true) }
+  to = each(0..3)
+  expect link([letter(1), letter(2), letter(3)], [reply(4, to)], policy).trails == [[to]]
+}
+
+test "a gift that names an event uses up the others too" {
+  outcomes = [reply(3, to: 0, value: 1_000), gift(5, 600)]
+  history = link([letter(1), call(2), call(4)], outcomes, using_up)
+  expect history.trails == [[0], [2]]
+  expect totals(history) == (1_000, 600, 0)
+}
+
+test "a named event that weighs 0 leaves the value unattributed" {
+  outcomes = [reply(3, to: 0, value: 100), reply(4, to: 1, value: 200)]
+  history = link([letter(1), call(2)], outcomes, monthly)
+  expect totals(history) == (100, 200, 0)
+  expect totals(history, :by_kind(Map.of_pairs([("letter", 0), ("call", 1)]))) == (0, 200, 100)
+}
+
+fn if_alone(step: Step) -> Int {
+  if step.position == 0 and step.trail_size == 1 { 1 } else { 0 }
+}
+
+test "a custom rule sees a named event as a lone one" {
+  expect totals(link(mailing(), [reply(16, to: 2)], monthly), :custom(if_alone)) == (0, 100, 0)
+}
+
+test "a refund is taken from the named event alone" {
+  history = link(mailing(), [reply(16, to: 1, value: 7_000)], monthly)
+  refunds = [refund(40, 700)]
+  expect history.take_back(:even, refunds)
+    == [Split { credits: [Credit { event: 1, amount: 700 }], unattributed: 0 }]
+
+  statement = history.statement(:even, refunds, days(31, 59))
+  rows = statement.by_kind.values() + [statement.unattributed]
+  expect rows.map(row => (row.earned, row.taken_back, row.net))
+    == [(0, 700, -700), (0, 0, 0), (0, 0, 0)]
+}
+
+test "if the named event is another subject's, later or expired, nothing earns" {
+  events = [letter(9), each(letter(9, "Abe"), letter(9, "Bob"), letter(11), call(2))]
+  history = link(events, [reply(10, to: 1)], Policy { ..usual, uses_up_events: each(false, true) })
+  expect history.trails == [[]]
+  expect totals(history) == (0, 0, 100)
+}
+
+test "a named event counts until the last moment of its lookback" {
+  policy = Policy { ..usual, uses_up_events: each(false, true) }
+  just_late = Outcome { ..reply(7, to: 0), time: day(7) + 1us }
+  expect link([call(0)], [reply(7, to: 0)], policy).trails == [[0]]
+  expect link([call(0)], [just_late], policy).trails == [[]]
+}
+
+test "a named event at the outcome's own time only counts if the policy says so" {
+  policy = Policy { ..usual, uses_up_events: each(false, true) }
+  (events, outcomes) = ([letter(1), call(5)], [reply(5, to: 1)])
+  expect link(events, outcomes, policy).trails == [[]]
+  expect link(events, outcomes, Policy { ..policy, counts_same_time: true }).trails == [[1]]
+}
+
+test "a named event that was used up earns nothing further" {
+  events = [letter(1), call(2), call(4)]
+  outcomes = [reply(5, to: 0), each(gift(3), reply(3, to: 0), reply(3, to: 1)), gift(6)]
+  trails = link(events, outcomes, using_up).trails
+  expect trails[0] == [] and trails[2] == []
+  expect link(events, outcomes, monthly).trails[0] == [0]
+}
+
+test "naming an event that isn't eligible doesn't use it up" {
+  outcomes = [reply(2, to: 1), gift(4), gift(4, subject: "Bob")]
+  events = [letter(1), call(3), letter(1, "Bob")]
+  expect link(events, [reply(1, to: 2)] + outcomes, using_up).trails == [[], [], [1], [2]]
+}
 
 test "an index that isn't in the list of events is refused" {
   to = each(3, -1, Int.max_value(), Int.min_value())

@@ -8,10 +8,6 @@ spec fn Window.is_from(self, events: [Event], policy: Policy) -> Bool {
     and policy.lookbacks.get(event.kind) == @lookback
 }
 
-spec fn Window.is_eligible(self, outcome: Outcome, policy: Policy) -> Bool {
-  @opens_before(outcome, policy.counts_same_time) and @reaches(outcome)
-}
-
 // If this window has expired, `heirs` has the oldest event like it that's eligible for the outcome.
 spec fn Window.has_heir_in(
   self,
@@ -63,10 +59,10 @@ spec fn is_met_before(outcomes: [Outcome], a: Int, b: Int) -> Bool {
       or (first.subject == second.subject and has_earlier_turn(outcomes, a, b)))
 }
 
-spec fn are_turns(turns: [Size], outcomes: [Outcome]) -> Bool {
+spec fn are_turns(turns: [Size], outcomes: [Outcome], policy: Policy) -> Bool {
   (every turn in turns { turn < outcomes.size })
-    and (every index in 0..outcomes.size {
-      any turn in turns { turn == index }
+    and (every index, outcome in outcomes {
+      needs_sweep(outcome, policy) == any turn in turns { turn == index }
     })
     and every j in 0..turns.size {
       every i in 0..j { is_met_before(outcomes, turns[i], turns[j]) }
@@ -99,7 +95,7 @@ spec fn Turn.is_kept_open(self, open: [Window]) -> Bool {
 // If an eligible event was met before this turn, the previous outcome lies between the event and
 // this one. The event was then eligible for that outcome too, so it can't have escaped being used.
 proof fn an_open_window_is_available(now: Turn, window: Window, turns: [Size], at: Int) {
-  require are_turns(turns, now.outcomes) and turns.get(at) == now.index
+  require are_turns(turns, now.outcomes, now.policy) and turns.get(at) == now.index
   require window.is_from(now.events, now.policy)
   claim window.is_open(turns, at, now.outcomes, now.policy) == now.has(window.index)
 }
@@ -153,7 +149,7 @@ proof fn open_windows_cover_the_turn(
   spec outcomes = now.outcomes
   spec policy = now.policy
 
-  require are_windows(windows, events, policy) and are_turns(turns, outcomes)
+  require are_windows(windows, events, policy) and are_turns(turns, outcomes, policy)
   require turns.get(at) == now.index and are_in_order(open)
   require every window in open {
     window.is_from(events, policy) and window.is_open(turns, at, outcomes, policy)
