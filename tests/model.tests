@@ -44,6 +44,29 @@ pub fn Model.of(sample: Sample) -> Model {
   }
 }
 
+// Most events can't earn from a given outcome, so one choice picks among those that are eligible.
+pub type Answer = nothing | any_event(u8) | eligible_event(u8)
+
+// The outcomes take these answers in rotation.
+pub fn Model.with_answers(self, answers: [Answer; 5]) -> Model {
+  outcomes = List.filled_by(@outcomes.size, at => {
+    Outcome { ..@outcomes[at], answers: @named(answers[at % answers.size], @outcomes[at]) }
+  })
+
+  Model { ..self, outcomes }
+}
+
+fn Model.named(self, answer: Answer, outcome: Outcome) -> Int? {
+  all = List.filled_by(@events.size, index => index)
+  (choices, pick) = match answer {
+    :nothing => return none
+    :any_event(pick) => (all, pick)
+    :eligible_event(pick) => (all.filter(index => @may_credit(@events[index], outcome)), pick)
+  }
+
+  if choices.is_empty() { none } else { choices[pick % choices.size] }
+}
+
 fn Model.may_credit(self, event: Event, outcome: Outcome) -> Bool {
   if event.subject != outcome.subject or outcome.time < event.time { return false }
   if outcome.time == event.time { return @policy.counts_same_time }
@@ -56,6 +79,11 @@ fn Model.trails(self) -> List<List<Size>> {
     found = by_time(@events.map(event => event.time))
       .filter(index => @may_credit(@events[index], @outcomes[turn]) and not used.has(index))
     if @policy.uses_up_events { used.extend(found) }
+    if @outcomes[turn].answers is some(named) {
+      if found.has(Size(named)) { trails[turn] = [Size(named)] }
+      continue
+    }
+
     kinds = found.map(index => @events[index].kind)
     for at, index in found {
       if not is_repeat(kinds, at, @policy.repeats) { trails[turn].push(index) }
@@ -158,12 +186,40 @@ test "credits match the model, down to who gets a spare unit" (
   sample: Sample,
   weighting: Weighting,
 ) {
-  model = Model.of(sample)
+  expect_credits(Model.of(sample), weighting)
+}
+
+test "trails and credits match the model if some outcomes name an event" (
+  sample: Sample,
+  answers: [Answer; 5],
+  weighting: Weighting,
+) {
+  expect_credits(Model.of(sample).with_answers(answers), weighting)
+}
+
+fn expect_credits(model: Model, weighting: Weighting) {
   splits = link(model.events, model.outcomes, model.policy).credit(weighting.rule())
   for turn, trail in model.trails() {
     expect splits[turn].credits.map(credit => credit.event) == trail
     events = trail.map(index => model.events[index])
     expect_split(splits[turn], events, model.outcomes[turn].value, weighting)
+  }
+}
+
+test "a reply code pays no other event, and changes no other outcome's credits" (
+  sample: Sample,
+  answers: [Answer; 5],
+  weighting: Weighting,
+) {
+  model = Model.of(sample)
+  coded = model.with_answers(answers).outcomes
+  before = link(model.events, model.outcomes, model.policy).credit(weighting.rule())
+  for at, split in link(model.events, coded, model.policy).credit(weighting.rule()) {
+    if coded[at].answers is some(named) {
+      expect split.credits.all(credit => credit.event == named)
+    } else {
+      expect split == before[at]
+    }
   }
 }
 

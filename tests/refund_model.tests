@@ -6,7 +6,7 @@ import attribution {
 import big { Integer }
 import ./charity { day, days, gift, refund }
 import ./exact
-import ./model { Day, Kind, Model, Sample, Weighting, by_time }
+import ./model { Answer, Day, Kind, Model, Sample, Weighting, by_time }
 
 // A few units leave ties to settle, and the others try the arithmetic and an emptied gift.
 type Few = Int where 1 <= it <= 5
@@ -83,6 +83,16 @@ fn expect_refunds(history: History, weighting: Weighting, requests: [Request]) {
 
 test "refunds match the model" (sample: Sample, weighting: Weighting, requests: List<Request>) {
   model = Model.of(sample)
+  expect_refunds(link(model.events, model.outcomes, model.policy), weighting, requests)
+}
+
+test "refunds match the model if some outcomes name an event" (
+  sample: Sample,
+  answers: [Answer; 5],
+  weighting: Weighting,
+  requests: List<Request>,
+) {
+  model = Model.of(sample).with_answers(answers)
   expect_refunds(link(model.events, model.outcomes, model.policy), weighting, requests)
 }
 
