@@ -62,6 +62,22 @@ fn one_busy_subject() {
   if run("one busy subject", events, outcomes, policy) != count { panic("each letter earns once") }
 }
 
+// Every letter is within its lookback for every gift.
+fn many_reply_codes() {
+  var rng = random.new(3)
+  events = List.filled_by(1_000_000, n => Event { subject: "Ann", kind: "letter", time: second(n) })
+  outcomes = List.filled_by(200_000, n => Outcome {
+    subject: "Ann",
+    time: second(events.size + n),
+    value: n,
+    answers: rng.below(events.size),
+  })
+
+  if run("many reply codes", events, outcomes, usual) != 200_000 {
+    panic("each gift has one letter")
+  }
+}
+
 fn one_long_trail() {
   count = 200_000
   events = List.filled_by(count, n => Event { subject: "Ann", kind: "ad {n}", time: second(n) })
@@ -115,6 +131,7 @@ fn many_refunds() {
 fn main() {
   many_subjects()
   one_busy_subject()
+  many_reply_codes()
   one_long_trail()
   many_refunds()
 }

@@ -45,6 +45,17 @@ test "short trails are found quickly under every policy" {
   }
 }
 
+// The last gift names nothing, so its trail may be long. The others' would be too, but for a code.
+test "an outcome that names an event doesn't go over the others that are eligible" {
+  events = busy_events()
+  lookbacks = Map.of(events, event => (event.kind, 24h * 30))
+  policy = Policy { lookbacks, repeats: each(Repeats.all), uses_up_events: each(false, true) }
+
+  var outcomes = gifts()
+  for n in 0..count - 1 { outcomes[n].answers = n }
+  for n, trail in link(events, outcomes, policy).trails[..count - 1] { expect trail == [n] }
+}
+
 fn score(step: Step, scores: List<Int>) -> Int { scores[step.event_index] }
 
 test "short trails are credited quickly, however many kinds and weights there are" {
