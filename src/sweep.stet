@@ -51,9 +51,25 @@ fn needs_sweep(outcome: Outcome, policy: Policy) -> Bool {
 fn named_trail(outcome: Outcome, events: [Event], policy: Policy) -> List<Size> {
   proved require policy.covers(events)
   proved require if outcome.answers is some(named) { 0 <= named < events.size }
+  claim if outcome.answers is some(named) and policy.is_eligible(events[named], outcome) {
+    result.size == 1 and result[0] == named
+  } else {
+    result.size == 0
+  }
 
   window = Window.of(outcome.answers else return [], events, policy)
   if window.is_eligible(outcome, policy) { [window.index] } else { [] }
+}
+
+// The named event, if the sweep found it. It finds repeats, but no event that has been used up.
+fn pick(named: Int, found: [Size]) -> List<Size> {
+  claim if any index in found { index == named } {
+    result.size == 1 and result[0] == named
+  } else {
+    result.size == 0
+  }
+
+  [found.first_where(index => index == named) else return []]
 }
 
 // The indexes of the outcomes that the sweep meets, in that order.
@@ -168,11 +184,18 @@ pub fn find_trails(events: [Event], outcomes: [Outcome], policy: Policy) -> List
   has_heirs = policy.repeats.keeps_first() and not policy.uses_up_events
   by_kind = if has_heirs { kind_index.sorted(events) } else { [] }
 
+  // These trails are final for the outcomes that the sweep skips.
   var trails = outcomes.map(outcome => named_trail(outcome, events, policy))
   var open = List<Window>(), next: Size = 0
   for at, turn in turns {
     invariant every done in 0..at {
       policy.gives_trail(trails[turns[done]], events, outcomes, turns[done])
+    }
+
+    invariant trails.size == outcomes.size
+    invariant every other in 0..outcomes.size {
+      needs_sweep(outcomes[other], policy)
+        or policy.gives_trail(trails[other], events, outcomes, other)
     }
 
     invariant every trail in trails { is_oldest_first(trail, events) }
@@ -190,10 +213,12 @@ pub fn find_trails(events: [Event], outcomes: [Outcome], policy: Policy) -> List
       Turn { events, outcomes, policy, index: turns[at - 1] }.is_kept_open(open)
     }
 
+    prove turn < outcomes.size
+    outcome = outcomes[turn]
     spec carried = open
     spec now = Turn { events, outcomes, policy, index: turn }
-    heirs = if has_heirs { find_heirs(open, by_kind, events, outcomes[turn], policy) } else { [] }
-    advance(edit open, edit next, windows, outcomes[turn], policy.counts_same_time)
+    heirs = if has_heirs { find_heirs(open, by_kind, events, outcome, policy) } else { [] }
+    advance(edit open, edit next, windows, outcome, policy.counts_same_time)
     merge(edit open, heirs)
     proof open_windows_cover_the_turn(now, open, carried, heirs, windows, turns, at)
 
@@ -209,11 +234,9 @@ pub fn find_trails(events: [Event], outcomes: [Outcome], policy: Policy) -> List
     }
 
     prove if not policy.uses_up_events { now.is_kept_open(open) }
-    trails[turn] = match outcomes[turn].answers {
-      none => trail
-      // The named event may be a repeat, but it mustn't have been used up.
-      some(named) => found.filter(index => index == named)
-    }
+    chosen = if outcome.answers is some(named) { pick(named, found) } else { trail }
+    prove policy.gives_trail(chosen, events, outcomes, turn) and is_oldest_first(chosen, events)
+    trails[turn] = chosen
   }
 
   trails

@@ -92,6 +92,14 @@ spec fn Turn.is_kept_open(self, open: [Window]) -> Bool {
   }
 }
 
+spec fn Turn.is_all_in(self, found: [Size]) -> Bool {
+  every index in 0..@events.size {
+    if @has(index) {
+      any listed in found { listed == index }
+    }
+  }
+}
+
 // If an eligible event was met before this turn, the previous outcome lies between the event and
 // this one. The event was then eligible for that outcome too, so it can't have escaped being used.
 proof fn an_open_window_is_available(now: Turn, window: Window, turns: [Size], at: Int) {
@@ -172,6 +180,15 @@ proof fn open_windows_cover_the_turn(
   }
 
   claim now.is_covered_by(open.map(window => window.index))
+
+  // If events are used up, none is carried over, so even the repeats are still open.
+  claim if policy.uses_up_events { now.is_all_in(open.map(window => window.index)) } by {
+    prove every window in windows {
+      if now.has(window.index) { open.has(window) }
+    } by {
+      an_open_window_is_available(now, window, turns, at)
+    }
+  }
 
   // Every open window is available.
   prove every window in open { now.has(window.index) } by {
