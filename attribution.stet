@@ -89,6 +89,14 @@ pub fn History.credit(self, rule: Rule) -> List<Split> fails RuleError {
     }
   }
 
+  // No other outcome has any bearing on a split, except through the trail.
+  claim if succeeds {
+    every at, outcome in @outcomes {
+      rules.weigh(rule, @trails[at], @events, outcome, at) returns weights
+        and result[at] == splits.divide(outcome.value, @trails[at], weights)
+    }
+  }
+
   // A gift's credits can be taken back.
   claim if succeeds {
     every at, outcome in @outcomes { outcome.value < 0 or result[at].is_refundable() }

@@ -1,6 +1,9 @@
 // The package's promises, stated of the credits that a caller gets. Their claims use none of its
 // own definitions, so that a mistake in one of those can't hide here too.
-import ./attribution { History, Period, Positions, Refund, Rule, Split, StatementRow, Step }
+import ./attribution {
+  History, Outcome, Period, Positions, Refund, Rule, Split, StatementRow, Step,
+}
+import ./src/records
 import ./src/refunds as refunding
 import ./src/rules
 import ./src/statements
@@ -49,25 +52,106 @@ spec fn may_earn(history: History, index: Size, at: Size) -> Bool {
     and outcome.time - event.time <= lookback
 }
 
+spec fn is_used_up(history: History, index: Size, at: Size) -> Bool {
+  history.policy.uses_up_events
+    and history.outcomes.get(at) is some(outcome)
+    and any other, rival in history.outcomes {
+      may_earn(history, index, other)
+        and (rival.time < outcome.time or (rival.time == outcome.time and other < at))
+    }
+}
+
 // An eligible event has a credit, unless the outcome names another, another outcome came first and
 // used it up, or another event of its kind stands in for it.
 pub proof fn no_eligible_event_is_left_out(history: History, rule: Rule, at: Size, index: Size) {
   require may_earn(history, index, at)
   require if history.outcomes[at].answers is some(named) { named == index }
 
-  spec is_used_up = history.policy.uses_up_events and any other, rival in history.outcomes {
-    may_earn(history, index, other)
-      and (rival.time < history.outcomes[at].time
-        or (rival.time == history.outcomes[at].time and other < at))
-  }
-
-  claim if history.credit(rule) returns splits and not is_used_up {
+  claim if history.credit(rule) returns splits and not is_used_up(history, index, at) {
     any credit in splits[at].credits {
       credit.event == index
         or (history.policy.repeats is not :keep_all
           and history.events[credit.event].kind == history.events[index].kind)
     }
   }
+}
+
+// An outcome that names an event gives no credit to any other.
+pub proof fn only_the_named_event_earns(history: History, rule: Rule, at: Size) {
+  require at < history.outcomes.size
+
+  claim if history.outcomes[at].answers is some(named) and history.credit(rule) returns splits {
+    every credit in splits[at].credits { credit.event == named }
+  }
+}
+
+// Whatever the policy does with repeats, a named event that can earn gets all, unless it weighs 0.
+pub proof fn the_named_event_gets_the_whole_value(
+  history: History,
+  rule: Rule,
+  at: Size,
+  named: Size,
+) {
+  require may_earn(history, named, at) and not is_used_up(history, named, at)
+  require history.outcomes[at].answers == named
+
+  spec (event, outcome) = (history.events[named], history.outcomes[at])
+
+  claim if history.credit(rule) returns splits {
+    weighs_nothing = match rule {
+      :first | :last | :even | :recency(_) => false
+      :position(weights) => weights.first == 0 and weights.last == 0
+      :by_kind(weights) => weights.get(event.kind) == 0
+      :custom(weight_of) => 0 == weight_of(Step {
+        event,
+        outcome,
+        event_index: named,
+        outcome_index: at,
+        position: 0,
+        trail_size: 1,
+      })
+    }
+
+    splits[at].credits.size == 1
+      and splits[at].credits[0].event == named
+      and splits[at].credits[0].amount == if weighs_nothing { 0 } else { outcome.value }
+  }
+}
+
+// The histories are the same, apart from what their outcomes name.
+spec fn differ_only_in_answers(a: History, b: History) -> Bool {
+  a.events == b.events
+    and identical(a.policy, b.policy)
+    and a.outcomes.size == b.outcomes.size
+    and every at, outcome in a.outcomes {
+      outcome == Outcome { ..b.outcomes[at], answers: outcome.answers }
+    }
+}
+
+// An outcome that names no event has the same trail, whatever the other outcomes name.
+pub proof fn other_answers_change_no_trail(a: History, b: History, at: Size) {
+  require differ_only_in_answers(a, b) and at < a.outcomes.size
+  require a.outcomes[at].answers is none and b.outcomes[at].answers is none
+  claim a.trails[at] == b.trails[at]
+
+  prove every event in a.events {
+    a.policy.is_available(event, a.outcomes, at) == b.policy.is_available(event, b.outcomes, at)
+  }
+
+  prove every index in 0..a.events.size {
+    a.policy.is_repeat(index, a.events, a.outcomes, at)
+      == b.policy.is_repeat(index, b.events, b.outcomes, at)
+  }
+
+  same_members_sorted(a.trails[at], b.trails[at], (x, y) => records.is_older(a.events, x, y))
+}
+
+pub proof fn other_answers_change_no_credit(a: History, b: History, rule: Rule, at: Size) {
+  require differ_only_in_answers(a, b) and at < a.outcomes.size
+  require a.outcomes[at].answers is none and b.outcomes[at].answers is none
+  claim if a.credit(rule) returns ours and b.credit(rule) returns theirs { ours[at] == theirs[at] }
+
+  other_answers_change_no_trail(a, b, at)
 }
 
 // Credits are listed from the oldest event to the newest, and ties are in the caller's order.
