@@ -182,13 +182,7 @@ proof fn open_windows_cover_the_turn(
   claim now.is_covered_by(open.map(window => window.index))
 
   // If events are used up, none is carried over, so even the repeats are still open.
-  claim if policy.uses_up_events { now.is_all_in(open.map(window => window.index)) } by {
-    prove every window in windows {
-      if now.has(window.index) { open.has(window) }
-    } by {
-      an_open_window_is_available(now, window, turns, at)
-    }
-  }
+  claim if policy.uses_up_events { now.is_all_in(open.map(window => window.index)) }
 
   // Every open window is available.
   prove every window in open { now.has(window.index) } by {
