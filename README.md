@@ -28,7 +28,7 @@ fn main() {
 }
 ```
 
-demo/main.stet is a longer program to start from. If gifts can be refunded, see [Refunds](#refunds).
+demo/main.stet is a longer program to start from. If gifts say which letter they answer, see [Reply codes](#reply-codes), and if they can be refunded, see [Refunds](#refunds).
 
 | Call | What it returns |
 |-|-|
@@ -48,7 +48,7 @@ Results name events and outcomes by their indexes in your lists. Those needn't b
 | `lookbacks` | How long each kind of event can earn credit. One that's exactly that old still can. |
 | `counts_same_time` | Whether an event at the very time of an outcome precedes it. It's false by default, so **set it if your times are only dates** and same-day events should count. |
 | `repeats` | `:keep_all` by default. `:first_of_kind` and `:last_of_kind` keep one event of each kind in a trail. `:first_of_run` and `:last_of_run` only collapse neighbors of the same kind. |
-| `uses_up_events` | Whether an event can only earn from the first outcome that it's eligible for. It's then used up even if it was collapsed or earned nothing. It's false by default. |
+| `uses_up_events` | Whether an event can only earn from the first outcome that it's eligible for. It's then used up even if it was collapsed or earned nothing, or the outcome names another event. It's false by default. |
 
 ## How they share the value
 | Rule | Weights |
@@ -69,6 +69,25 @@ fn score(step: attribution.Step, scores: List<Int>) -> Int { scores[step.event_i
 If a trail is empty, or all its weights are 0, the whole value is unattributed. Otherwise each share is rounded toward 0, and the spare units go to the largest remainders, the earlier event winning a tie. They don't carry over to other outcomes. That favors early events when values are tiny, so use small units: cents, or 1,000,000 for each outcome if you're only counting them.
 
 Recency's weights are calculated in floating point. In a trail of n events, each credit is still less than one unit from its exact share while |value| × n² is at most 10^15, such as 10^13 among 10 events. Beyond that it may be off by up to |value| × n / 10^15 more. Remainders that close to a tie may be settled either way, but the credits always add up exactly.
+
+## Reply codes
+If a gift's reply code says which event it answers, set the outcome's `answers` to that event's index in your list. With the events and the policy above:
+
+```stet
+fn print_reply(events: [Event], policy: Policy) {
+  // This gift came with the code of the letter of day 8, which is at index 1.
+  gift = Outcome { subject: "Ann", time: day(16), value: 7_000, answers: 1 }
+  history = attribution.link(events, [gift], policy)
+  Console.print("{history.trails[0]}")  // [1]
+  Console.print("{history.totals(:even).by_kind["letter"]}")  // 7000
+}
+```
+
+That event is then alone in the trail, even if it would have been collapsed as a repeat. Each rule treats it as any lone event, so it gets the whole value unless its weight is 0. Totals, comparisons, refunds and statements follow from that trail.
+
+Outcomes with and without a code can be mixed, and a code changes no other outcome's trail. If events are used up, the outcome still uses up all that are eligible for it, and no others.
+
+**A code can't make an event eligible.** If the event is another subject's, doesn't precede the outcome, is beyond its lookback or was used up, the trail is empty and the whole value is unattributed. So if events are used up, a second gift with the same code is unattributed. To find such gifts, look for an empty trail where `answers` is set.
 
 ## Refunds
 If a cheque bounces or a gift is returned, **give a `Refund`, and not a negative outcome.** An outcome worth 0 or less is an ordinary one, which finds a trail of its own and can use events up. So the letter that earned the gift would keep its credit, and a later call would be charged. A refund is taken from the events that earned the gift. With the history above:
@@ -98,13 +117,14 @@ A `Period` includes its `start` and excludes its `end`. Leave either out to keep
 
 ## What's refused
 - `link` fails with a `PolicyError` if an event's kind has no lookback, or a lookback is negative.
+- `link` fails with an `AnswerError` if an outcome `answers` an index that isn't in the list of events. Its `outcome` is the index of one at fault.
 - A rule fails with a `RuleError` if a weight is negative, an event's kind has no weight, a half-life isn't positive, or the weight of an end times the size of a trail's middle doesn't fit in an Int.
 - Refunds fail with a `RefundError` if one names no outcome, has an amount of 0 or less, is earlier than its outcome, or brings that outcome's refunds above its value. Its `refund` is the index of one at fault, and its `reason` is `:no_outcome`, `:amount_not_positive`, `:before_outcome` or `:above_value`.
 - A period fails with a `PeriodError` if it ends before it starts. Bad refunds and bad rules are refused whatever the period.
 - `totals` and `compare` fail with `TooLarge` if a total doesn't fit in an Int. So does `statement` if one of its own figures doesn't, and `compare_period` if that's so of any rule's statement.
 
 ## Size
-Linking a million events to 200,000 outcomes takes about a second, or two if the first of some repeats is kept, and under 200 MB. After a sort, time and memory go by the number of events in all trails, once repeats are collapsed. So a single subject with n events and m outcomes inside one lookback costs n × m, unless events are used up or its repeats collapse to short trails. Each event in a trail takes 8 bytes, and about 24 more while `credit`, `totals` or `compare` runs.
+Linking a million events to 200,000 outcomes takes about a second, or two if the first of some repeats is kept, and under 200 MB. After a sort, time and memory go by the number of events in all trails, once repeats are collapsed. So a single subject with n events and m outcomes inside one lookback costs n × m, unless events are used up, its repeats collapse to short trails or its outcomes have reply codes. Each event in a trail takes 8 bytes, and about 24 more while `credit`, `totals` or `compare` runs.
 
 With 100,000 refunds of that history, `take_back` or a statement takes under half a second, even if they're all of one gift. Each call credits the whole history, however short the period, and each refund costs as much as its outcome's trail. A statement also copies the splits that are in its period, so it can take about 50 bytes in all for each event in a trail, and 32 for each event that a refund lists.
 
@@ -114,8 +134,13 @@ These hold for every call that returns. proved.stet states the main ones in a ca
 **Trails**
 - No event earns credit for an earlier outcome, another subject's outcome or one beyond its lookback.
 - If events are used up, no two outcomes credit the same one.
-- A trail has every eligible event that wasn't used up, apart from just the repeats that the policy collapses.
+- If an outcome names no event, its trail has every eligible event that wasn't used up, apart from just the repeats that the policy collapses.
 - A trail is oldest first, with ties in your order, and no event takes two shares of one outcome.
+
+**Reply codes**
+- An outcome that names an event gives no credit to any other.
+- If the named event is eligible and wasn't used up, it's alone in the trail, and gets the whole value unless its weight is 0. Otherwise the trail is empty.
+- An outcome that names no event has the same trail and credits, whatever the other outcomes name.
 
 **Credits**
 - An outcome's credits and its unattributed part add up exactly to its value, and each credit is between 0 and that value.
@@ -150,7 +175,7 @@ These are only tested:
 - Who gets a spare unit, of a value or of what a refund leaves, and that a negative value is divided as the positive one would be. Generated values and weights are compared with an exact model.
 - Recency's weights, and the limits on their error that are given above. They're compared with a 128-bit model at those limits, at the largest values, and for half-lives from a microsecond to the longest.
 - That adding later refunds to the list leaves a closed period's statement exactly as it was.
-- Which error a refusal gives, which refund it names, and its words.
-- How long a call takes. Each policy is tried on a subject with 100,000 events and outcomes, if its trails are short. Refunds are tried at the size that's given above.
+- Which error a refusal gives, which outcome or refund it names, and its words.
+- How long a call takes. Each policy is tried on a subject with 100,000 events and outcomes, if its trails are short, with reply codes and without. Refunds are tried at the size that's given above.
 
 Two things are checked at run time, and would panic: that a recency weight fits in an Int, and that a running total fits in 128 bits. If your custom function panics, so does the call that uses it.

@@ -13,11 +13,13 @@ cd caller
 rm -f src/*.tests
 stet add "$package" local/attribution
 
-# The first example is a whole program. The others are a custom rule and a refund for it to use.
+# The first example is a whole program. The others are a custom rule, a reply code and a refund for
+# it to use.
 awk '
   /^```/ { is_code = ($0 == "```stet"); print ""; next }
   is_code && /^  for credit in/ {
     print "  Console.print(\"{history.totals(:custom(score(_, [1, 1, 5]))).by_kind[\"call\"]}\")"
+    print "  print_reply(events, policy)"
     print "  print_refund(history)"
   }
   is_code { print }
@@ -26,5 +28,5 @@ stet check --fix
 stet release
 
 out/main > printed
-printf '%s\n' 5000 'letter 100' 'letter 200' 'call 400' '0 400 -400' '[0, -700]' \
+printf '%s\n' 5000 '[1]' 7000 'letter 100' 'letter 200' 'call 400' '0 400 -400' '[0, -700]' \
   'letter 1000' 'letter 2000' 'call 4000' 4667 '[0, 7000]' | diff - printed
