@@ -134,20 +134,21 @@ These hold for every call that returns. proved.stet states the main ones in a ca
 **Trails**
 - No event earns credit for an earlier outcome, another subject's outcome or one beyond its lookback.
 - If events are used up, no two outcomes credit the same one.
-- If an outcome names no event, its trail has every eligible event that wasn't used up, apart from just the repeats that the policy collapses.
+- If an outcome has no reply code, its trail has every eligible event, except those that were used up or collapsed as repeats.
 - A trail is oldest first, with ties in your order, and no event takes two shares of one outcome.
 
 **Reply codes**
 - An outcome that names an event gives no credit to any other.
-- If the named event is eligible and wasn't used up, it's alone in the trail, and gets the whole value unless its weight is 0. Otherwise the trail is empty.
+- If the named event is eligible and wasn't used up, it's alone in the trail, and gets the whole value unless its weight is 0.
+- If it's ineligible or was used up, the trail is empty and the whole value is unattributed.
 - An outcome that names no event has the same trail and credits, whatever the other outcomes name.
 
 **Credits**
 - An outcome's credits and its unattributed part add up exactly to its value, and each credit is between 0 and that value.
 - `:first` pays the whole value to the oldest event, and `:last` to the newest.
 - Under `:even`, `:position`, `:by_kind` and `:custom`, each credit is less than one unit from its exact share by the weights in the table above.
-- Under `:recency`, that holds of the weights that were calculated from the events' ages. That they halve with each half-life is only tested.
-- A value is only unattributed if its trail is empty or all its weights are 0. Under `:recency`, it has to be empty.
+- Under `:recency`, each credit is less than one unit from its share by the weights that the package calculates. Whether those weights are right is only tested.
+- A value is only unattributed if its trail is empty or all its weights are 0. Under `:recency`, only an empty trail leaves it unattributed.
 
 **Totals and comparisons**
 - `totals` lists every kind in the policy, in order, with what its events earned. With the unattributed total, they add up to the value of all outcomes.
@@ -156,7 +157,7 @@ These hold for every call that returns. proved.stet states the main ones in a ca
 **Refunds**
 - A refund has a part for each event in its outcome's trail, in order. With the unattributed part, they're each 0 or more, and add up exactly to its amount.
 - Over all of an outcome's refunds, no event gives back more than it earned from that outcome.
-- Each part is less than one unit from its exact share of the refund, by what the event held after the refunds that apply before it.
+- A refund is shared in proportion to what each event still holds after the earlier refunds. Each part is less than one unit from its exact share.
 - A refund is wholly unattributed if its outcome was, and otherwise none of it is.
 
 **Statements**
@@ -165,7 +166,7 @@ These hold for every call that returns. proved.stet states the main ones in a ca
 - `compare_period` has a column for each rule, with the nets of its statement.
 
 **Refusals and panics**
-- `link`, `credit`, `totals`, `compare`, `take_back`, `statement` and `compare_period` refuse just what's listed above.
+- `link`, `credit`, `totals`, `compare`, `take_back`, `statement` and `compare_period` refuse everything under [What's refused](#whats-refused), and nothing else.
 - `link` never panics, unless memory runs out, and no index or lookup in the package can fail.
 
 The proofs take Stet's standard library as correct.
