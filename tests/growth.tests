@@ -1,7 +1,7 @@
 // The time that a call takes has to go by the size of its input and of the trails. These tests take
 // seconds if it does, and run far past Stet's time limit if it goes by events times outcomes.
 import attribution { Event, Outcome, Policy, Refund, Repeats, Rule, Step, link }
-import ./charity { day, days, gift, letter, usual }
+import ./charity { day, days, gift, letter, monthly, reply, usual }
 
 const count = 100_000
 
@@ -54,6 +54,13 @@ test "an outcome that names an event doesn't go over the others that are eligibl
   var outcomes = gifts()
   for n in 0..count - 1 { outcomes[n].answers = n }
   for n, trail in link(events, outcomes, policy).trails[..count - 1] { expect trail == [n] }
+}
+
+test "the letters that codes leave unused aren't gone over again for every gift" {
+  policy = Policy { ..monthly, repeats: each(Repeats.all), uses_up_events: true }
+  replies = List.filled_by(count, n => reply(2, to: n, value: 1))
+  totals = link(List.filled(count, letter(1)), replies, policy).totals(:even)
+  expect totals.by_kind.values() == [count, 0] and totals.unattributed == 0
 }
 
 fn score(step: Step, scores: List<Int>) -> Int { scores[step.event_index] }
