@@ -52,13 +52,28 @@ spec fn may_earn(history: History, index: Size, at: Size) -> Bool {
     and outcome.time - event.time <= lookback
 }
 
-spec fn is_used_up(history: History, index: Size, at: Size) -> Bool {
-  history.policy.uses_up_events
+spec fn comes_before(history: History, other: Size, at: Size) -> Bool {
+  history.outcomes.get(other) is some(rival)
     and history.outcomes.get(at) is some(outcome)
-    and any other, rival in history.outcomes {
-      may_earn(history, index, other)
-        and (rival.time < outcome.time or (rival.time == outcome.time and other < at))
-    }
+    and (rival.time < outcome.time or (rival.time == outcome.time and other < at))
+}
+
+// An outcome that names an event uses up no other.
+spec fn is_used_up(history: History, index: Size, at: Size) -> Bool {
+  history.policy.uses_up_events and any other, rival in history.outcomes {
+    comes_before(history, other, at)
+      and may_earn(history, index, other)
+      and (rival.answers is none or rival.answers == index)
+  }
+}
+
+// No later outcome credits an event that was used up, even if it was collapsed and earned nothing.
+pub proof fn no_credit_is_for_a_used_event(history: History, rule: Rule, at: Size) {
+  require at < history.outcomes.size
+
+  claim if history.credit(rule) returns splits {
+    every credit in splits[at].credits { not is_used_up(history, credit.event, at) }
+  }
 }
 
 // An eligible event has a credit, unless the outcome names another, another outcome came first and
@@ -118,24 +133,57 @@ pub proof fn the_named_event_gets_the_whole_value(
   }
 }
 
-// The histories are the same, apart from what their outcomes name.
-spec fn differ_only_in_answers(a: History, b: History) -> Bool {
+// The event is in some outcome's trail, or an outcome with no code could have credited it.
+spec fn is_accounted_for(history: History, index: Size) -> Bool {
+  any at, outcome in history.outcomes {
+    (history.trails.get(at) is some(trail) and trail.has(index))
+      or (outcome.answers is none and may_earn(history, index, at))
+  }
+}
+
+// An appeal that a donor answered in time is never lost to a code for another, however late or
+// wrong.
+pub proof fn an_answered_event_is_not_lost(history: History, at: Size, named: Size) {
+  require may_earn(history, named, at) and history.outcomes[at].answers == named
+  decreases ((1 << 59) + history.outcomes[at].time.micros(), at)
+  claim is_accounted_for(history, named)
+
+  prove every other, rival in history.outcomes {
+    if comes_before(history, other, at)
+        and may_earn(history, named, other)
+        and rival.answers == named {
+      is_accounted_for(history, named)
+    }
+  } by {
+    an_answered_event_is_not_lost(history, other, named)
+  }
+}
+
+// The histories are the same, apart from what their outcomes name. If events are used up, the
+// subject's outcomes before the one at `turn` name the same events too.
+spec fn differ_only_in_answers(a: History, b: History, turn: Size) -> Bool {
   a.events == b.events
     and identical(a.policy, b.policy)
     and a.outcomes.size == b.outcomes.size
     and every at, outcome in a.outcomes {
       outcome == Outcome { ..b.outcomes[at], answers: outcome.answers }
+        and if a.policy.uses_up_events
+            and comes_before(a, at, turn)
+            and outcome.subject == a.outcomes[turn].subject {
+              outcome.answers == b.outcomes[at].answers
+            }
     }
 }
 
-// An outcome that names no event has the same trail, whatever the other outcomes name.
+// An outcome that names no event has the same trail, whatever those other outcomes name.
 pub proof fn other_answers_change_no_trail(a: History, b: History, at: Size) {
-  require differ_only_in_answers(a, b) and at < a.outcomes.size
+  require differ_only_in_answers(a, b, at) and at < a.outcomes.size
   require a.outcomes[at].answers is none and b.outcomes[at].answers is none
   claim a.trails[at] == b.trails[at]
 
-  prove every event in a.events {
-    a.policy.is_available(event, a.outcomes, at) == b.policy.is_available(event, b.outcomes, at)
+  prove every index in 0..a.events.size {
+    a.policy.is_available(index, a.events, a.outcomes, at)
+      == b.policy.is_available(index, b.events, b.outcomes, at)
   }
 
   prove every index in 0..a.events.size {
@@ -147,7 +195,7 @@ pub proof fn other_answers_change_no_trail(a: History, b: History, at: Size) {
 }
 
 pub proof fn other_answers_change_no_credit(a: History, b: History, rule: Rule, at: Size) {
-  require differ_only_in_answers(a, b) and at < a.outcomes.size
+  require differ_only_in_answers(a, b, at) and at < a.outcomes.size
   require a.outcomes[at].answers is none and b.outcomes[at].answers is none
   claim if a.credit(rule) returns ours and b.credit(rule) returns theirs { ours[at] == theirs[at] }
 

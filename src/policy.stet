@@ -10,8 +10,8 @@ pub data Policy {
   // Repeats are collapsed among the events that an outcome could otherwise credit.
   repeats: Repeats = :keep_all,
   // Whether an outcome uses up every event that's eligible for it, even a collapsed repeat or one
-  // that earns nothing, and whichever event it names. Outcomes take turns by time, and then in the
-  // order that they're listed.
+  // that earns nothing. One that names an event uses up no other. Outcomes take turns by time, and
+  // then in the order that they're listed.
   uses_up_events: Bool = false,
 }
 
@@ -62,13 +62,29 @@ pub spec fn has_earlier_turn(outcomes: [Outcome], a: Int, b: Int) -> Bool {
     and (first.time < second.time or (first.time == second.time and a < b))
 }
 
+// The event is eligible for the outcome, which names either it or none.
+pub spec fn Policy.is_wanted(self, index: Int, events: [Event], outcome: Outcome) -> Bool {
+  events.get(index) is some(event)
+    and @is_eligible(event, outcome)
+    and (outcome.answers is none or outcome.answers == index)
+}
+
 // The event is eligible for `outcomes[turn]`, and no outcome with an earlier turn has used it up.
-pub spec fn Policy.is_available(self, event: Event, outcomes: [Outcome], turn: Int) -> Bool {
+pub spec fn Policy.is_available(
+  self,
+  index: Int,
+  events: [Event],
+  outcomes: [Outcome],
+  turn: Int,
+) -> Bool {
   is_used_up = @uses_up_events and any other, rival in outcomes {
-    has_earlier_turn(outcomes, other, turn) and @is_eligible(event, rival)
+    has_earlier_turn(outcomes, other, turn) and @is_wanted(index, events, rival)
   }
 
-  outcomes.get(turn) is some(outcome) and @is_eligible(event, outcome) and not is_used_up
+  events.get(index) is some(event)
+    and outcomes.get(turn) is some(outcome)
+    and @is_eligible(event, outcome)
+    and not is_used_up
 }
 
 // It's the right trail for `outcomes[turn]`. An outcome that names an event has that one alone, if
@@ -85,7 +101,7 @@ pub spec fn Policy.gives_trail(
     else return @allows_trail(trail, events, outcomes, turn)
       and @collapses_to(trail, events, outcomes, turn)
 
-  if events.get(named) is some(event) and @is_available(event, outcomes, turn) {
+  if @is_available(named, events, outcomes, turn) {
     trail.size == 1 and trail[0] == named
   } else {
     trail.size == 0
@@ -102,10 +118,10 @@ pub spec fn Policy.allows_trail(
   turn: Int,
 ) -> Bool {
   (every index in trail {
-    index < events.size and @is_available(events[index], outcomes, turn)
+    index < events.size and @is_available(index, events, outcomes, turn)
   })
     and every index, event in events {
-      if @is_available(event, outcomes, turn) {
+      if @is_available(index, events, outcomes, turn) {
         if @repeats is :keep_all {
           any kept in trail { kept == index }
         } else {
@@ -123,8 +139,8 @@ pub spec fn Policy.collapses_to(
   outcomes: [Outcome],
   turn: Int,
 ) -> Bool {
-  every index, event in events {
-    if @is_available(event, outcomes, turn) {
+  every index in 0..events.size {
+    if @is_available(index, events, outcomes, turn) {
       (any kept in trail { kept == index }) != @is_repeat(index, events, outcomes, turn)
     }
   }
@@ -138,8 +154,8 @@ pub spec fn Policy.is_repeat(
   outcomes: [Outcome],
   turn: Int,
 ) -> Bool {
-  any other, event in events {
-    @is_available(event, outcomes, turn)
+  any other in 0..events.size {
+    @is_available(other, events, outcomes, turn)
       and are_same_kind(events, index, other)
       and match @repeats {
         :keep_all => false
@@ -160,8 +176,8 @@ pub spec fn Policy.are_neighbors(
   outcomes: [Outcome],
   turn: Int,
 ) -> Bool {
-  is_older(events, a, b) and not any between, event in events {
-    @is_available(event, outcomes, turn)
+  is_older(events, a, b) and not any between in 0..events.size {
+    @is_available(between, events, outcomes, turn)
       and is_older(events, a, between)
       and is_older(events, between, b)
   }

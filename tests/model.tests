@@ -78,12 +78,13 @@ fn Model.trails(self) -> List<List<Size>> {
   for turn in by_time(@outcomes.map(outcome => outcome.time)) {
     found = by_time(@events.map(event => event.time))
       .filter(index => @may_credit(@events[index], @outcomes[turn]) and not used.has(index))
-    if @policy.uses_up_events { used.extend(found) }
     if @outcomes[turn].answers is some(named) {
       if found.has(Size(named)) { trails[turn] = [Size(named)] }
+      if @policy.uses_up_events { used.extend(trails[turn]) }
       continue
     }
 
+    if @policy.uses_up_events { used.extend(found) }
     kinds = found.map(index => @events[index].kind)
     for at, index in found {
       if not is_repeat(kinds, at, @policy.repeats) { trails[turn].push(index) }
@@ -206,7 +207,7 @@ fn expect_credits(model: Model, weighting: Weighting) {
   }
 }
 
-test "a reply code pays no other event, and changes no other outcome's credits" (
+test "a reply code pays no other event, and only affects later gifts, by using one up" (
   sample: Sample,
   answers: [Answer; 5],
   weighting: Weighting,
@@ -217,9 +218,35 @@ test "a reply code pays no other event, and changes no other outcome's credits" 
   for at, split in link(model.events, coded, model.policy).credit(weighting.rule()) {
     if coded[at].answers is some(named) {
       expect split.credits.all(credit => credit.event == named)
-    } else {
+    } else if not model.policy.uses_up_events or not follows_a_code(coded, at) {
       expect split == before[at]
     }
+  }
+}
+
+fn follows_a_code(outcomes: [Outcome], at: Size) -> Bool {
+  turns = by_time(outcomes.map(outcome => outcome.time))
+  place = turns.find(at) else panic("every outcome has a turn")
+  turns[..place].any(turn => {
+    outcomes[turn].subject == outcomes[at].subject and outcomes[turn].answers is not none
+  })
+}
+
+// This compares two answers of the package, so it doesn't share a mistake with the model.
+test "a gift with a code costs the other gifts nothing but the event that it credits" (
+  sample: Sample,
+  answers: [Answer; 5],
+) {
+  model = Model.of(Sample { ..sample, uses_up_events: true }).with_answers(answers)
+  trails = link(model.events, model.outcomes, model.policy).trails
+  for at, outcome in model.outcomes {
+    if outcome.answers is none { continue }
+
+    // Take away the gift and what it credited, by giving them to a stranger.
+    var events = copy model.events, outcomes = copy model.outcomes
+    outcomes[at].subject = "stranger"
+    for index in trails[at] { events[index].subject = "stranger" }
+    expect link(events, outcomes, model.policy).trails == trails
   }
 }
 

@@ -6,7 +6,7 @@ part of sweep
 spec data Turn { events: [Event], outcomes: [Outcome], policy: Policy, index: Int }
 
 spec fn Turn.has(self, index: Int) -> Bool {
-  @events.get(index) is some(event) and @policy.is_available(event, @outcomes, @index)
+  @policy.is_available(index, @events, @outcomes, @index)
 }
 
 spec fn Turn.is_repeat(self, index: Int) -> Bool {
