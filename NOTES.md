@@ -1,13 +1,12 @@
 # Notes
 
 ## Open questions about the spec
-- **What if an outcome names an event that can't earn from it?** The event may be another subject's, later than the outcome, beyond its lookback or used up. The ticket puts a named event alone in the trail, but rules 2 and 3 forbid that here, and rule 15 forbids crediting any other. So we leave the trail empty, and the whole value is unattributed. The alternatives are to refuse the link, or to let a reply code override some of those limits, such as the lookback.
-- **Does a reply code make an event at the very time of its outcome count?** We say only if `counts_same_time` is set, and otherwise the value is unattributed. The policy says that such an event doesn't precede the outcome. The outcome doesn't use it up either, so it could earn twice where events are used up.
+None.
 
 ## Rules that must always hold
 1. An outcome's credits and its unattributed part add up exactly to its value.
 2. No event earns credit for an earlier outcome, another subject's outcome or one beyond its lookback.
-3. An event that was used up earns nothing further, even if the outcome that used it is refunded.
+3. An event that was used up earns nothing further, whether or not an outcome names it, and even if the outcome that used it is refunded.
 4. No eligible event is left out of a trail, unless it was used up or collapsed as a repeat, or the outcome names another event. A named event is never collapsed.
 5. Each credit is less than one unit away from the event's exact share by weight. Recency's weights are calculated in floating point, so there this holds while |value| × n² is at most 10^15, for a trail of n events. Beyond that, a credit may be off by up to |value| × n / 10^15 more.
 6. A kind's total is what its events earned, so no rule's totals lose or invent any value.
@@ -20,7 +19,8 @@
 13. A statement counts each outcome and each refund at its own time, so a late refund doesn't change a period that's closed.
 14. Statements for two adjoining periods add up, figure by figure, to the statement for both together.
 15. An outcome that names an event gives no credit to any other event.
-16. An outcome that names no event has the same trail and credits whatever the other outcomes name. So naming an event doesn't change which events an outcome uses up.
+16. Where events aren't used up, an outcome that names no event has the same trail and credits, whatever the other outcomes name.
+17. An outcome that names an event uses up no other event. If the named event can't earn from it, it uses up nothing.
 
 ## Other rules that a user would notice
 - A split has a credit for every event in its trail, even one that earns 0 or gives 0 back.

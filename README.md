@@ -48,7 +48,7 @@ Results name events and outcomes by their indexes in your lists. Those needn't b
 | `lookbacks` | How long each kind of event can earn credit. One that's exactly that old still can. |
 | `counts_same_time` | Whether an event at the very time of an outcome precedes it. It's false by default, so **set it if your times are only dates** and same-day events should count. |
 | `repeats` | `:keep_all` by default. `:first_of_kind` and `:last_of_kind` keep one event of each kind in a trail. `:first_of_run` and `:last_of_run` only collapse neighbors of the same kind. |
-| `uses_up_events` | Whether an event can only earn from the first outcome that it's eligible for. It's then used up even if it was collapsed or earned nothing, or the outcome names another event. It's false by default. |
+| `uses_up_events` | Whether an event can only earn from one outcome. It's false by default. Outcomes take turns by time, and then in your list's order. One with no [reply code](#reply-codes) uses up every event that's eligible for it, even one that was collapsed or earned nothing. Its trail comes from those that weren't used up before, and repeats are collapsed among those alone. |
 
 ## How they share the value
 | Rule | Weights |
@@ -85,9 +85,9 @@ fn print_reply(events: [Event], policy: Policy) {
 
 That event is then alone in the trail, even if it would have been collapsed as a repeat. Each rule treats it as any lone event, so it gets the whole value unless its weight is 0. Totals, comparisons, refunds and statements follow from that trail.
 
-Outcomes with and without a code can be mixed, and a code changes no other outcome's trail. If events are used up, the outcome still uses up all that are eligible for it, and no others.
+Outcomes with and without a code can be mixed. Unless events are used up, a code changes no other outcome's trail. If they are, **the outcome uses up the event that it names and no other,** even if that event's weight is 0 or the outcome is later refunded. The rest are left for later outcomes.
 
-**A code can't make an event eligible.** If the event is another subject's, doesn't precede the outcome, is beyond its lookback or was used up, the trail is empty and the whole value is unattributed. So if events are used up, a second gift with the same code is unattributed. To find such gifts, look for an empty trail where `answers` is set.
+**A code can't make an event eligible.** If the event is another subject's, doesn't precede the outcome, is beyond its lookback or was used up, the trail is empty, the whole value is unattributed, and the outcome uses up nothing. So if events are used up, a second gift with the same code is unattributed, and so is one whose event was used up by an earlier gift with no code. To find such gifts, look for an empty trail where `answers` is set.
 
 ## Refunds
 If a cheque bounces or a gift is returned, **give a `Refund`, and not a negative outcome.** An outcome worth 0 or less is an ordinary one, which finds a trail of its own and can use events up. So the letter that earned the gift would keep its credit, and a later call would be charged. A refund is taken from the events that earned the gift. With the history above:
@@ -141,7 +141,7 @@ These hold for every call that returns. proved.stet states the main ones in a ca
 - An outcome that names an event gives no credit to any other.
 - If the named event is eligible and wasn't used up, it's alone in the trail, and gets the whole value unless its weight is 0.
 - If it's ineligible or was used up, the trail is empty and the whole value is unattributed.
-- An outcome that names no event has the same trail and credits, whatever the other outcomes name.
+- An outcome that names no event has the same trail and credits, whatever the other outcomes name. If events are used up, that excepts what its subject's earlier outcomes name.
 
 **Credits**
 - An outcome's credits and its unattributed part add up exactly to its value, and each credit is between 0 and that value.

@@ -1,5 +1,5 @@
 // Finds every outcome's trail in one pass, in order of subject and then time.
-part proofs/stand_ins, proofs/sweep
+part proofs/stand_ins, proofs/sweep, proofs/using_up
 
 import ./kind_index
 import ./policy { Policy, has_earlier_turn }
@@ -59,17 +59,6 @@ fn named_trail(outcome: Outcome, events: [Event], policy: Policy) -> List<Size> 
 
   window = Window.of(outcome.answers else return [], events, policy)
   if window.is_eligible(outcome, policy) { [window.index] } else { [] }
-}
-
-// The named event, if the sweep found it. It finds repeats, but no event that has been used up.
-fn pick(named: Int, found: [Size]) -> List<Size> {
-  claim if any index in found { index == named } {
-    result.size == 1 and result[0] == named
-  } else {
-    result.size == 0
-  }
-
-  [found.first_where(index => index == named) else return []]
 }
 
 // The indexes of the outcomes that the sweep meets, in that order.
@@ -179,9 +168,67 @@ pub fn find_trails(events: [Event], outcomes: [Outcome], policy: Policy) -> List
   claim every turn, trail in result { policy.gives_trail(trail, events, outcomes, turn) }
   claim every trail in result { is_oldest_first(trail, events) }
 
+  if policy.uses_up_events {
+    use_up_events(events, outcomes, policy)
+  } else {
+    share_events(events, outcomes, policy)
+  }
+}
+
+// Only an outcome that names no event moves the sweep on. It uses up all that it opens, so nothing
+// stays open for the next one.
+fn use_up_events(events: [Event], outcomes: [Outcome], policy: Policy) -> List<List<Size>> {
+  proved require policy.covers(events) and answers_are_listed(outcomes, events)
+  proved require policy.uses_up_events
+  claim result.size == outcomes.size
+  claim every turn, trail in result { policy.gives_trail(trail, events, outcomes, turn) }
+  claim every trail in result { is_oldest_first(trail, events) }
+
   windows = sorted_windows(events, policy)
   turns = sorted_turns(outcomes, policy)
-  has_heirs = policy.repeats.keeps_first() and not policy.uses_up_events
+  var trails = List.filled(outcomes.size, List<Size>()), is_used = List.filled(events.size, false)
+  var open = List<Window>(), next: Size = 0
+  for at, turn in turns {
+    invariant trails.size == outcomes.size and is_used.size == events.size
+    invariant every done in 0..at {
+      policy.gives_trail(trails[turns[done]], events, outcomes, turns[done])
+    }
+
+    invariant every trail in trails { is_oldest_first(trail, events) }
+    invariant are_used(is_used, events, outcomes, policy, turns, at)
+    invariant next <= windows.size
+    invariant every place in 0..next {
+      windows[place].is_spent(is_used, turns, at, outcomes, policy)
+    }
+
+    outcome = outcomes[turn]
+    spec now = Turn { events, outcomes, policy, index: turn }
+    var found = if outcome.answers is none {
+      open.clear()
+      advance(edit open, edit next, windows, outcome, policy.counts_same_time)
+      open.map(window => window.index)
+    } else {
+      named_trail(outcome, events, policy)
+    }
+
+    found.retain(index => not is_used[index])
+    for index in found { is_used[index] = true }
+    trails[turn] = repeats.collapse(found, events, policy.repeats)
+  }
+
+  trails
+}
+
+fn share_events(events: [Event], outcomes: [Outcome], policy: Policy) -> List<List<Size>> {
+  proved require policy.covers(events) and answers_are_listed(outcomes, events)
+  proved require not policy.uses_up_events
+  claim result.size == outcomes.size
+  claim every turn, trail in result { policy.gives_trail(trail, events, outcomes, turn) }
+  claim every trail in result { is_oldest_first(trail, events) }
+
+  windows = sorted_windows(events, policy)
+  turns = sorted_turns(outcomes, policy)
+  has_heirs = policy.repeats.keeps_first()
   by_kind = if has_heirs { kind_index.sorted(events) } else { [] }
 
   // These trails are final for the outcomes that the sweep skips.
@@ -204,12 +251,11 @@ pub fn find_trails(events: [Event], outcomes: [Outcome], policy: Policy) -> List
       (place < next) == window.was_met(turns, at, outcomes, policy)
     }
 
-    invariant if policy.uses_up_events { open.is_empty() }
     invariant every window in open {
       window.is_from(events, policy) and window.was_met(turns, at, outcomes, policy)
     }
 
-    invariant if not policy.uses_up_events and at > 0 {
+    invariant if at > 0 {
       Turn { events, outcomes, policy, index: turns[at - 1] }.is_kept_open(open)
     }
 
@@ -227,16 +273,11 @@ pub fn find_trails(events: [Event], outcomes: [Outcome], policy: Policy) -> List
     proof a_cover_collapses_to_the_trail(now, found, trail)
 
     // Only the trail stays open, so that the next outcome doesn't go over its repeats again.
-    if policy.uses_up_events {
-      open.clear()
-    } else if trail.size < open.size {
-      open = trail.map(index => Window.of(index, events, policy))
-    }
+    if trail.size < open.size { open = trail.map(index => Window.of(index, events, policy)) }
 
-    prove if not policy.uses_up_events { now.is_kept_open(open) }
-    chosen = if outcome.answers is some(named) { pick(named, found) } else { trail }
-    prove policy.gives_trail(chosen, events, outcomes, turn) and is_oldest_first(chosen, events)
-    trails[turn] = chosen
+    prove now.is_kept_open(open)
+    prove policy.gives_trail(trail, events, outcomes, turn) and is_oldest_first(trail, events)
+    trails[turn] = trail
   }
 
   trails

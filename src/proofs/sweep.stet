@@ -76,36 +76,12 @@ spec fn Window.was_met(self, turns: [Size], at: Int, outcomes: [Outcome], policy
     and @opens_before(previous, policy.counts_same_time)
 }
 
-spec fn Window.is_open(self, turns: [Size], at: Int, outcomes: [Outcome], policy: Policy) -> Bool {
-  turns.get(at) is some(turn)
-    and outcomes.get(turn) is some(outcome)
-    and @opens_before(outcome, policy.counts_same_time)
-    and @reaches(outcome)
-    and not (policy.uses_up_events and @was_met(turns, at, outcomes, policy))
-}
-
 spec fn Turn.is_kept_open(self, open: [Window]) -> Bool {
   every index in 0..@events.size {
     if @keeps(index) {
       any window in open { window.index == index }
     }
   }
-}
-
-spec fn Turn.is_all_in(self, found: [Size]) -> Bool {
-  every index in 0..@events.size {
-    if @has(index) {
-      any listed in found { listed == index }
-    }
-  }
-}
-
-// If an eligible event was met before this turn, the previous outcome lies between the event and
-// this one. The event was then eligible for that outcome too, so it can't have escaped being used.
-proof fn an_open_window_is_available(now: Turn, window: Window, turns: [Size], at: Int) {
-  require are_turns(turns, now.outcomes, now.policy) and turns.get(at) == now.index
-  require window.is_from(now.events, now.policy)
-  claim window.is_open(turns, at, now.outcomes, now.policy) == now.has(window.index)
 }
 
 // `carried` was left open by the previous outcome.
@@ -158,9 +134,9 @@ proof fn open_windows_cover_the_turn(
   spec policy = now.policy
 
   require are_windows(windows, events, policy) and are_turns(turns, outcomes, policy)
-  require turns.get(at) == now.index and are_in_order(open)
+  require turns.get(at) == now.index and are_in_order(open) and not policy.uses_up_events
   require every window in open {
-    window.is_from(events, policy) and window.is_open(turns, at, outcomes, policy)
+    window.is_from(events, policy) and window.is_eligible(outcomes[now.index], policy)
   }
 
   require every window in windows {
@@ -175,19 +151,9 @@ proof fn open_windows_cover_the_turn(
   }
 
   require now.has_heirs(carried, heirs) and every heir in heirs { open.has(heir) }
-  require if not policy.uses_up_events and at > 0 {
-    Turn { ..now, index: turns[at - 1] }.is_kept_open(carried)
-  }
+  require if at > 0 { Turn { ..now, index: turns[at - 1] }.is_kept_open(carried) }
 
   claim now.is_covered_by(open.map(window => window.index))
-
-  // If events are used up, none is carried over, so even the repeats are still open.
-  claim if policy.uses_up_events { now.is_all_in(open.map(window => window.index)) }
-
-  // Every open window is available.
-  prove every window in open { now.has(window.index) } by {
-    an_open_window_is_available(now, window, turns, at)
-  }
 
   // An event that the trail should keep was just opened, was carried over, or is an heir.
   prove every window in windows {
@@ -195,7 +161,6 @@ proof fn open_windows_cover_the_turn(
       any listed in open { listed.index == window.index }
     }
   } by {
-    an_open_window_is_available(now, window, turns, at)
     if window.was_met(turns, at, outcomes, policy) {
       before = Turn { ..now, index: turns[at - 1] }
       a_met_event_is_carried_or_an_heir(before, now, carried, heirs, window.index)
