@@ -133,7 +133,7 @@ These hold for every call that returns. proved.stet states the main ones in a ca
 
 **Trails**
 - No event earns credit for an earlier outcome, another subject's outcome or one beyond its lookback.
-- If events are used up, no two outcomes credit the same one.
+- If events are used up, no two outcomes credit the same one, and none credits an event that an earlier outcome used up, even as a collapsed repeat.
 - If an outcome has no reply code, its trail has every eligible event, except those that were used up or collapsed as repeats.
 - A trail is oldest first, with ties in your order, and no event takes two shares of one outcome.
 
@@ -141,7 +141,9 @@ These hold for every call that returns. proved.stet states the main ones in a ca
 - An outcome that names an event gives no credit to any other.
 - If the named event is eligible and wasn't used up, it's alone in the trail, and gets the whole value unless its weight is 0.
 - If it's ineligible or was used up, the trail is empty and the whole value is unattributed.
-- An outcome that names no event has the same trail and credits, whatever the other outcomes name. If events are used up, that excepts what its subject's earlier outcomes name.
+- An outcome that names an event uses up no other, and uses up nothing if that event can't earn from it.
+- An event that's eligible for an outcome that names it is in some outcome's trail, unless it's also eligible for one with no code.
+- An outcome that names no event has the same trail and credits, whatever the other outcomes name. But if events are used up, they may depend on what its subject's earlier outcomes name.
 
 **Credits**
 - An outcome's credits and its unattributed part add up exactly to its value, and each credit is between 0 and that value.

@@ -161,6 +161,16 @@ fn merge(edit open: List<Window>, heirs: [Window]) {
   open.dedup_by(window => window.index)
 }
 
+// Drops the events that were used up already, and marks the rest.
+fn use_up(edit found: List<Size>, edit is_used: List<Bool>) {
+  proved require every index in found { index < is_used.size }
+  claim found == (old found).filter(index => not (old is_used)[index])
+  claim are_marked(is_used, old is_used, old found)
+
+  found.retain(index => not is_used[index])
+  for index in found { is_used[index] = true }
+}
+
 // Returns a list of event indexes for each outcome, with the oldest event first.
 pub fn find_trails(events: [Event], outcomes: [Outcome], policy: Policy) -> List<List<Size>> {
   proved require policy.covers(events) and answers_are_listed(outcomes, events)
@@ -197,23 +207,28 @@ fn use_up_events(events: [Event], outcomes: [Outcome], policy: Policy) -> List<L
     invariant every trail in trails { is_oldest_first(trail, events) }
     invariant are_used(is_used, events, outcomes, policy, turns, at)
     invariant next <= windows.size
-    invariant every place in 0..next {
-      windows[place].is_spent(is_used, turns, at, outcomes, policy)
-    }
+      and are_spent(windows[..next], is_used, turns, at, outcomes, policy)
 
+    prove turn < outcomes.size
     outcome = outcomes[turn]
-    spec now = Turn { events, outcomes, policy, index: turn }
+    spec (now, start, was_used) = (Turn { events, outcomes, policy, index: turn }, next, is_used)
     var found = if outcome.answers is none {
       open.clear()
       advance(edit open, edit next, windows, outcome, policy.counts_same_time)
+      proof open_windows_are_wanted(now, open, windows, start, next, was_used, turns, at)
       open.map(window => window.index)
     } else {
       named_trail(outcome, events, policy)
     }
 
-    found.retain(index => not is_used[index])
-    for index in found { is_used[index] = true }
-    trails[turn] = repeats.collapse(found, events, policy.repeats)
+    spec wanted = found
+    prove now.wants_just(wanted, was_used)
+    use_up(edit found, edit is_used)
+    trail = repeats.collapse(found, events, policy.repeats)
+    proof the_marks_keep_up(now, wanted, was_used, is_used, turns, at)
+    proof passed_windows_stay_spent(now, windows, start, next, was_used, is_used, turns, at)
+    proof unused_events_give_the_trail(now, wanted, found, trail, was_used, turns, at)
+    trails[turn] = trail
   }
 
   trails

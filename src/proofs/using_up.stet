@@ -19,17 +19,163 @@ spec fn are_used(
   }
 }
 
-// The sweep is past this window, and it was used up or can't reach another outcome.
-spec fn Window.is_spent(
-  self,
+// The sweep is past these windows, and each was used up or can't reach another outcome.
+spec fn are_spent(
+  passed: [Window],
   is_used: [Bool],
   turns: [Size],
   at: Int,
   outcomes: [Outcome],
   policy: Policy,
 ) -> Bool {
-  turns.get(at - 1) is some(turn)
-    and outcomes.get(turn) is some(previous)
-    and @opens_before(previous, policy.counts_same_time)
-    and (is_used.get(@index) == true or not @reaches(previous))
+  every window in passed {
+    turns.get(at - 1) is some(turn)
+      and outcomes.get(turn) is some(previous)
+      and window.opens_before(previous, policy.counts_same_time)
+      and (is_used.get(window.index) == true or not window.reaches(previous))
+  }
+}
+
+spec fn are_marked(is_used: [Bool], was_used: [Bool], wanted: [Size]) -> Bool {
+  is_used.size == was_used.size and every index, is_marked in is_used {
+    is_marked == (was_used[index] or any listed in wanted { listed == index })
+  }
+}
+
+spec fn Turn.wants(self, index: Int) -> Bool {
+  @outcomes.get(@index) is some(outcome) and @policy.is_wanted(index, @events, outcome)
+}
+
+// The list is in order, and has only events that the outcome wants, among them all that are unused.
+spec fn Turn.wants_just(self, wanted: [Size], was_used: [Bool]) -> Bool {
+  is_oldest_first(wanted, @events)
+    and (every index in wanted { @wants(index) })
+    and every index, is_marked in was_used {
+      if @wants(index) and not is_marked {
+        any listed in wanted { listed == index }
+      }
+    }
+}
+
+proof fn open_windows_are_wanted(
+  now: Turn,
+  open: [Window],
+  windows: [Window],
+  start: Int,
+  next: Int,
+  was_used: [Bool],
+  turns: [Size],
+  at: Int,
+) {
+  require are_windows(windows, now.events, now.policy)
+    and are_turns(turns, now.outcomes, now.policy)
+  require turns.get(at) == now.index and now.outcomes[now.index].answers is none
+  require 0 <= start <= next <= windows.size and are_in_order(open)
+  require are_spent(windows[..start], was_used, turns, at, now.outcomes, now.policy)
+  require every window in open {
+    window.is_from(now.events, now.policy)
+      and window.is_eligible(now.outcomes[now.index], now.policy)
+  }
+
+  require every place in start..windows.size {
+    if windows[place].is_eligible(now.outcomes[now.index], now.policy) { open.has(windows[place]) }
+  }
+
+  claim now.wants_just(open.map(window => window.index), was_used)
+
+  prove every window in windows {
+    if now.wants(window.index) and was_used.get(window.index) == false { open.has(window) }
+  }
+}
+
+proof fn the_marks_keep_up(
+  now: Turn,
+  wanted: [Size],
+  was_used: [Bool],
+  is_used: [Bool],
+  turns: [Size],
+  at: Int,
+) {
+  require turns.get(at) == now.index
+    and are_used(was_used, now.events, now.outcomes, now.policy, turns, at)
+  require now.wants_just(wanted, was_used) and are_marked(is_used, was_used, wanted)
+  claim every index, is_marked in is_used { is_marked == (was_used[index] or now.wants(index)) }
+  claim are_used(is_used, now.events, now.outcomes, now.policy, turns, at + 1)
+}
+
+proof fn passed_windows_stay_spent(
+  now: Turn,
+  windows: [Window],
+  start: Int,
+  next: Int,
+  was_used: [Bool],
+  is_used: [Bool],
+  turns: [Size],
+  at: Int,
+) {
+  require are_windows(windows, now.events, now.policy)
+    and are_turns(turns, now.outcomes, now.policy)
+  require turns.get(at) == now.index and 0 <= start <= next <= windows.size
+  require are_spent(windows[..start], was_used, turns, at, now.outcomes, now.policy)
+  require is_used.size == was_used.size == now.events.size
+  require every index, is_marked in is_used { is_marked == (was_used[index] or now.wants(index)) }
+  require every place in start..next {
+    now.outcomes[now.index].answers is none
+      and windows[place].opens_before(now.outcomes[now.index], now.policy.counts_same_time)
+  }
+
+  claim are_spent(windows[..next], is_used, turns, at + 1, now.outcomes, now.policy)
+}
+
+// An outcome only wants its own subject's events, and the sweep meets that subject's outcomes in
+// turn.
+proof fn an_unused_event_is_available(
+  now: Turn,
+  index: Int,
+  was_used: [Bool],
+  turns: [Size],
+  at: Int,
+) {
+  require now.policy.uses_up_events and are_turns(turns, now.outcomes, now.policy)
+  require turns.get(at) == now.index
+    and are_used(was_used, now.events, now.outcomes, now.policy, turns, at)
+  require now.wants(index)
+  claim now.has(index) == not was_used[index]
+}
+
+proof fn unused_events_give_the_trail(
+  now: Turn,
+  wanted: [Size],
+  found: [Size],
+  trail: [Size],
+  was_used: [Bool],
+  turns: [Size],
+  at: Int,
+) {
+  require now.policy.uses_up_events and are_turns(turns, now.outcomes, now.policy)
+  require turns.get(at) == now.index
+    and are_used(was_used, now.events, now.outcomes, now.policy, turns, at)
+  require now.wants_just(wanted, was_used) and found == wanted.filter(index => not was_used[index])
+  require every index in trail { found.has(index) }
+  require if is_oldest_first(found, now.events) {
+    is_oldest_first(trail, now.events)
+      and repeats.drops_just_repeats(trail, found, now.events, now.policy.repeats)
+  }
+
+  claim now.policy.gives_trail(trail, now.events, now.outcomes, now.index)
+  claim is_oldest_first(trail, now.events)
+
+  prove is_oldest_first(found, now.events)
+  prove every index in 0..now.events.size {
+    if now.wants(index) { now.has(index) == not was_used[index] }
+  } by {
+    an_unused_event_is_available(now, index, was_used, turns, at)
+  }
+
+  if now.outcomes[now.index].answers is none {
+    a_cover_collapses_to_the_trail(now, found, trail)
+  } else {
+    prove found.size <= 1
+    prove trail.size <= 1
+  }
 }
