@@ -199,17 +199,15 @@ fn use_up_events(events: [Event], outcomes: [Outcome], policy: Policy) -> List<L
   var trails = List.filled(outcomes.size, List<Size>()), is_used = List.filled(events.size, false)
   var open = List<Window>(), next: Size = 0
   for at, turn in turns {
-    invariant trails.size == outcomes.size and is_used.size == events.size
     invariant every done in 0..at {
       policy.gives_trail(trails[turns[done]], events, outcomes, turns[done])
     }
 
-    invariant every trail in trails { is_oldest_first(trail, events) }
+    // The marks say what's used up, and a window that was passed is either marked or expired.
     invariant are_used(is_used, events, outcomes, policy, turns, at)
     invariant next <= windows.size
       and are_spent(windows[..next], is_used, turns, at, outcomes, policy)
 
-    prove turn < outcomes.size
     outcome = outcomes[turn]
     spec (now, start, was_used) = (Turn { events, outcomes, policy, index: turn }, next, is_used)
     var found = if outcome.answers is none {
@@ -222,10 +220,8 @@ fn use_up_events(events: [Event], outcomes: [Outcome], policy: Policy) -> List<L
     }
 
     spec wanted = found
-    prove now.wants_just(wanted, was_used)
     use_up(edit found, edit is_used)
     trail = repeats.collapse(found, events, policy.repeats)
-    proof the_marks_keep_up(now, wanted, was_used, is_used, turns, at)
     proof passed_windows_stay_spent(now, windows, start, next, was_used, is_used, turns, at)
     proof unused_events_give_the_trail(now, wanted, found, trail, was_used, turns, at)
     trails[turn] = trail

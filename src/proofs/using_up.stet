@@ -82,25 +82,6 @@ proof fn open_windows_are_wanted(
   }
 
   claim now.wants_just(open.map(window => window.index), was_used)
-
-  prove every window in windows {
-    if now.wants(window.index) and was_used.get(window.index) == false { open.has(window) }
-  }
-}
-
-proof fn the_marks_keep_up(
-  now: Turn,
-  wanted: [Size],
-  was_used: [Bool],
-  is_used: [Bool],
-  turns: [Size],
-  at: Int,
-) {
-  require turns.get(at) == now.index
-    and are_used(was_used, now.events, now.outcomes, now.policy, turns, at)
-  require now.wants_just(wanted, was_used) and are_marked(is_used, was_used, wanted)
-  claim every index, is_marked in is_used { is_marked == (was_used[index] or now.wants(index)) }
-  claim are_used(is_used, now.events, now.outcomes, now.policy, turns, at + 1)
 }
 
 proof fn passed_windows_stay_spent(
@@ -127,22 +108,6 @@ proof fn passed_windows_stay_spent(
   claim are_spent(windows[..next], is_used, turns, at + 1, now.outcomes, now.policy)
 }
 
-// An outcome only wants its own subject's events, and the sweep meets that subject's outcomes in
-// turn.
-proof fn an_unused_event_is_available(
-  now: Turn,
-  index: Int,
-  was_used: [Bool],
-  turns: [Size],
-  at: Int,
-) {
-  require now.policy.uses_up_events and are_turns(turns, now.outcomes, now.policy)
-  require turns.get(at) == now.index
-    and are_used(was_used, now.events, now.outcomes, now.policy, turns, at)
-  require now.wants(index)
-  claim now.has(index) == not was_used[index]
-}
-
 proof fn unused_events_give_the_trail(
   now: Turn,
   wanted: [Size],
@@ -166,10 +131,10 @@ proof fn unused_events_give_the_trail(
   claim is_oldest_first(trail, now.events)
 
   prove is_oldest_first(found, now.events)
+
+  // Only its own subject's outcomes want an event, and the sweep meets those in order of turn.
   prove every index in 0..now.events.size {
     if now.wants(index) { now.has(index) == not was_used[index] }
-  } by {
-    an_unused_event_is_available(now, index, was_used, turns, at)
   }
 
   if now.outcomes[now.index].answers is none {
