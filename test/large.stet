@@ -1,6 +1,6 @@
 // Runs large histories through the package, including shapes on which a search of all events for
 // each outcome would take hours.
-import attribution { Event, History, Outcome, Period, Policy, Positions, Refund, Rule }
+import attribution { Event, History, Outcome, Period, Policy, Positions, Refund, Repeats, Rule }
 import random
 
 const year = 365 * 24 * 3600
@@ -76,6 +76,27 @@ fn many_reply_codes() {
   if run("many reply codes", events, outcomes, usual) != 200_000 {
     panic("each gift has one letter")
   }
+
+  named = Set.of(outcomes.filter_map(outcome => outcome.answers))
+  policy = Policy { ..usual, uses_up_events: true }
+  if run("many reply codes, used up", events, outcomes, policy) != named.size {
+    panic("each letter that's named earns once")
+  }
+}
+
+fn a_whole_mailing_answered(repeats: Repeats) {
+  count = 100_000
+  events = List.filled(count, Event { subject: "Ann", kind: "letter", time: second(0) + 24h })
+  gift = Outcome { subject: "Ann", time: second(0) + 48h, value: 1 }
+  outcomes = List.filled_by(count, n => Outcome { ..gift, answers: n })
+
+  start = Clock.monotonic()
+  history = attribution.link(events, outcomes, Policy { ..usual, repeats, uses_up_events: true })
+  elapsed = Clock.monotonic() - start
+  Console.print("a whole mailing answered, {repeats}: linked in {elapsed}")
+
+  if elapsed >= 1s { panic("linking has to take under a second") }
+  if history.totals(:even).by_kind["letter"] != count { panic("each letter earns its own gift") }
 }
 
 fn one_long_trail() {
@@ -132,6 +153,7 @@ fn main() {
   many_subjects()
   one_busy_subject()
   many_reply_codes()
+  for repeats in Repeats.all { a_whole_mailing_answered(repeats) }
   one_long_trail()
   many_refunds()
 }
