@@ -46,9 +46,11 @@ Results name events and outcomes by their indexes in your lists. Those needn't b
 | Policy field | Meaning |
 |-|-|
 | `lookbacks` | How long each kind of event can earn credit. One that's exactly that old still can. |
-| `counts_same_time` | Whether an event at the very time of an outcome precedes it. It's false by default, so **set it if your times are only dates** and same-day events should count. |
+| `counts_same_time` | Whether an event at the very time of an outcome precedes it. It's false by default. If any of your times are only dates, see below. |
 | `repeats` | `:keep_all` by default. `:first_of_kind` and `:last_of_kind` keep one event of each kind in a trail. `:first_of_run` and `:last_of_run` only collapse neighbors of the same kind. |
 | `uses_up_events` | Whether an event can only earn from one outcome. It's false by default. Outcomes take turns by time, and then in your list's order. One with no [reply code](#reply-codes) uses up every event that's eligible for it, even one that was collapsed or earned nothing. Its trail comes from those that weren't used up before, and repeats are collapsed among those alone. |
+
+**If your outcomes have only dates,** and same-day events should count, set `counts_same_time` and **round the events' times down to dates too.** Otherwise a call at 10:00 is later than a gift that's dated that day, and earns nothing from it. `event.time.round_down(24h)` does that for dates in UTC. Your list's order then decides who's first or last within a day, so sort the events by time before you round them.
 
 ## How they share the value
 | Rule | Weights |

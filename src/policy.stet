@@ -5,7 +5,8 @@ import ./repeats { Repeats, has_kind }
 pub data Policy {
   // How long an event of each kind can earn credit. One that's exactly this old still can.
   lookbacks: Map<Text, Duration>,
-  // Whether an event at the very time of an outcome precedes it. Set this if times are just dates.
+  // Whether an event at the very time of an outcome precedes it. If outcomes have only dates, set
+  // this and round the events' times down to dates too.
   counts_same_time: Bool = false,
   // Repeats are collapsed among the events that an outcome could otherwise credit.
   repeats: Repeats = :keep_all,

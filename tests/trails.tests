@@ -23,6 +23,16 @@ test "events at the same time stay in the caller's order" {
   expect link([letter(2), call(2), letter(2), call(1)], [gift(3)], usual).trails == [[3, 0, 1, 2]]
 }
 
+test "a gift that has only a date credits that day's events once they're rounded down too" {
+  policy = Policy { ..usual, counts_same_time: true }
+  events = [Event { ..call(5), time: day(5) + 10h }, Event { ..letter(5), time: day(5) + 9h }]
+  expect link(events, [gift(5, 1_000)], policy).totals(:even).unattributed == 1_000
+
+  // The letter came first, but now only the list's order counts.
+  dated = events.map(event => Event { ..event, time: event.time.round_down(24h) })
+  expect link(dated, [gift(5, 1_000)], policy).trails == [[0, 1]]
+}
+
 test "either list may be empty" {
   expect link([], [gift(1)], usual).trails == [[]]
   expect link([call(1)], [], usual).trails == []
