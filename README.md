@@ -126,9 +126,19 @@ A `Period` includes its `start` and excludes its `end`. Leave either out to keep
 - `totals` and `compare` fail with `TooLarge` if a total doesn't fit in an Int. So does `statement` if one of its own figures doesn't, and `compare_period` if that's so of any rule's statement.
 
 ## Size
-Linking a million events to 200,000 outcomes takes about a second, or two if the first of some repeats is kept, and under 200 MB. After a sort, time and memory go by the number of events in all trails, once repeats are collapsed. So a single subject with n events and m outcomes inside one lookback costs n × m, unless events are used up, its repeats collapse to short trails or its outcomes have reply codes. Each event in a trail takes 8 bytes, and about 24 more while `credit`, `totals` or `compare` runs.
+Linking a million events to 200,000 outcomes takes about a second, or two if the first of some repeats is kept, and under 200 MB. After a sort, time and memory go by the number of events in all trails, once repeats are collapsed. So a single subject with n events and m outcomes inside one lookback costs n × m, unless events are used up, its repeats collapse to short trails or its outcomes have reply codes.
 
-With 100,000 refunds of that history, `take_back` or a statement takes under half a second, even if they're all of one gift. Each call credits the whole history, however short the period, and each refund costs as much as its outcome's trail. A statement also copies the splits that are in its period, so it can take about 50 bytes in all for each event in a trail, and 32 for each event that a refund lists.
+With 100,000 refunds of that history, `take_back` or a statement takes under half a second, even if they're all of one gift. Each call credits the whole history, however short the period, and each refund costs as much as its outcome's trail.
+
+Plan on this much memory, beyond your own lists. These are the most that was measured for trails of up to a million events, rounded up. Lists grow in steps, so totals take 17 bytes an event for trails of 1,000, and 32 for trails of 1,025.
+
+| Bytes | For each event in each trail | For each outcome |
+|-|-|-|
+| The `History` | 20 | 50 |
+| More, for `credit`, `totals` or `compare` | 35 | 50 |
+| Or more, for `take_back`, `statement` or `compare_period` | 55 | 100 |
+
+For those last three calls, also add 100 bytes for each refund, and 50 for each event in its outcome's trail. Allow another 120 for each event in your list, as working space.
 
 ## What's proved
 These hold for every call that returns. proved.stet states the main ones in a caller's terms.
@@ -182,5 +192,7 @@ These are only tested:
 - That adding later refunds to the list leaves a closed period's statement exactly as it was.
 - Which error a refusal gives, which outcome or refund it names, and its words.
 - How long a call takes. Each policy is tried on a subject with 100,000 events and outcomes, if its trails are short, with reply codes and without. Refunds are tried at the size that's given above.
+
+The figures for memory were measured by hand, and no test checks them.
 
 Two things are checked at run time, and would panic: that a recency weight fits in an Int, and that a running total fits in 128 bits. If your custom function panics, so does the call that uses it.
