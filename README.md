@@ -130,7 +130,7 @@ Linking a million events to 200,000 outcomes takes about a second, or two if the
 
 With 100,000 refunds of that history, `take_back` or a statement takes under half a second, even if they're all of one gift. Each call credits the whole history, however short the period, and each refund costs as much as its outcome's trail.
 
-Plan on this much memory, beyond your own lists. These are the most that was measured for trails of up to a million events, rounded up. Lists grow in steps, so totals take 17 bytes an event for trails of 1,000, and 32 for trails of 1,025.
+Plan on this much memory, beyond your own lists. The figures are the highest that were measured for trails of up to a million events, rounded up. Lists grow in steps, so totals take 17 bytes an event for trails of 1,000, and 32 for trails of 1,025.
 
 | Bytes | For each event in each trail | For each outcome |
 |-|-|-|

@@ -185,8 +185,8 @@ pub fn find_trails(events: [Event], outcomes: [Outcome], policy: Policy) -> List
   }
 }
 
-// Only an outcome that names no event moves the sweep on. It uses up all that it opens, so nothing
-// stays open for the next one.
+// Only an outcome that names no event moves the sweep on. Each window that it passes is then used
+// up or has expired, so none stays open for the next one.
 fn use_up_events(events: [Event], outcomes: [Outcome], policy: Policy) -> List<List<Size>> {
   proved require policy.covers(events) and answers_are_listed(outcomes, events)
   proved require policy.uses_up_events
@@ -230,6 +230,7 @@ fn use_up_events(events: [Event], outcomes: [Outcome], policy: Policy) -> List<L
   trails
 }
 
+// Windows stay open from one outcome to the next, until they expire or are collapsed as repeats.
 fn share_events(events: [Event], outcomes: [Outcome], policy: Policy) -> List<List<Size>> {
   proved require policy.covers(events) and answers_are_listed(outcomes, events)
   proved require not policy.uses_up_events
