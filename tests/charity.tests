@@ -1,5 +1,9 @@
 // Short ways to write a donor's history.
-import attribution { Event, Outcome, Period, Policy, Refund }
+import attribution { Event, Outcome, Period, Policy, Refund, Step }
+
+// The ends of a Moment's range.
+pub const first_moment = Moment.checked_from_micros(-(1 << 59)) else panic("it's in range")
+pub const last_moment = Moment.checked_from_micros(1 << 59) else panic("it's in range")
 
 pub fn day(number: Int) -> Moment { Moment.epoch() + 24h * number }
 
@@ -33,3 +37,8 @@ pub const usual = Policy { lookbacks: Map.of_pairs([("letter", 24h * 30), ("call
 
 // Both count for 30 days.
 pub const monthly = Policy { lookbacks: Map.of_pairs([("letter", 24h * 30), ("call", 24h * 30)]) }
+
+pub fn using_up(policy: Policy) -> Policy { Policy { ..policy, uses_up_events: true } }
+
+// A custom rule that gives each event its own weight.
+pub fn score_by_event(step: Step, scores: List<Int>) -> Int { scores[step.event_index] }

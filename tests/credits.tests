@@ -1,6 +1,6 @@
 import attribution { Credit, Event, Positions, Rule, Split, Step, link }
 import big { Integer }
-import ./charity { call, gift, letter, usual }
+import ./charity { call, gift, letter, score_by_event, usual }
 import ./exact
 
 const u_shape = Positions { first: 40, middle: 20, last: 40 }
@@ -100,12 +100,10 @@ test "a kind whose weight is missing or negative is refused, even if it's in no 
   expect amounts([], 1, kind_weights(1, -2)) fails :negative_weight(-2)
 }
 
-fn score(step: Step, scores: List<Int>) -> Int { scores[step.event_index] }
-
 test "a custom rule can give each event its own weight, which can't be negative" {
   events = [call(9), letter(1)]
-  expect amounts(events, 100, :custom(score(_, [9, 1]))) == [10, 90]
-  expect amounts(events, 100, :custom(score(_, [9, -1]))) fails :negative_weight(-1)
+  expect amounts(events, 100, :custom(score_by_event(_, [9, 1]))) == [10, 90]
+  expect amounts(events, 100, :custom(score_by_event(_, [9, -1]))) fails :negative_weight(-1)
 }
 
 type AnyWeight = Int where it >= 0
@@ -113,7 +111,7 @@ type AnyWeight = Int where it >= 0
 test "any value is divided exactly by any weights" (value: Int, weights: List<AnyWeight>) {
   scores = weights.map(weight => Int(weight))
   expected = exact.divide(value, scores.map(weight => Integer.from_int(weight)))
-  expect amounts(letters(scores.size), value, :custom(score(_, scores))) == expected
+  expect amounts(letters(scores.size), value, :custom(score_by_event(_, scores))) == expected
 }
 
 fn is_the_second_gifts_call(step: Step) -> Int {

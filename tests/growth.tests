@@ -1,7 +1,7 @@
 // The time that a call takes has to go by the size of its input and of the trails. These tests take
 // seconds if it does, and run far past Stet's time limit if it goes by events times outcomes.
-import attribution { Event, Outcome, Policy, Refund, Repeats, Rule, Step, link }
-import ./charity { day, days, gift, letter, monthly, reply, usual }
+import attribution { Event, Outcome, Policy, Refund, Repeats, Rule, link }
+import ./charity { day, days, gift, letter, monthly, reply, score_by_event, usual }
 
 const count = 100_000
 
@@ -63,14 +63,12 @@ test "the letters that codes leave unused aren't gone over again for every gift"
   expect totals.by_kind.values() == [count, 0] and totals.unattributed == 0
 }
 
-fn score(step: Step, scores: List<Int>) -> Int { scores[step.event_index] }
-
 test "short trails are credited quickly, however many kinds and weights there are" {
   events = busy_events()
   rules: List<Rule> = [
     :recency(1h),
     :by_kind(Map.of(events, event => (event.kind, 1))),
-    :custom(score(_, List.filled(count, 1))),
+    :custom(score_by_event(_, List.filled(count, 1))),
   ]
 
   policy = Policy { lookbacks: busy_lookbacks(events), uses_up_events: true }

@@ -44,6 +44,15 @@ pub fn Model.of(sample: Sample) -> Model {
   }
 }
 
+// Most of a Sample's trails are short. Here every event is in the trail of the one outcome.
+pub fn Model.of_full_trail(events: [(Kind, Day)], value: Int) -> Model {
+  Model {
+    events: events.map(((kind, on)) => Event { subject: "Ann", kind: kind.name, time: day(on) }),
+    outcomes: [gift(10, value)],
+    policy: Policy { lookbacks: Map.of(Kind.all, kind => (kind.name, 24h * 10)) },
+  }
+}
+
 // Most events can't earn from a given outcome, so one choice picks among those that are eligible.
 pub type Answer = nothing | any_event(u8) | eligible_event(u8)
 
@@ -250,16 +259,14 @@ test "a gift with a code costs the other gifts nothing but the event that it cre
   }
 }
 
-// Most of a Sample's trails are short. Here every event is in the one trail.
 test "a full trail's credits match the model, for any value" (
   events: List<(Kind, Day)>,
   value: Int,
   weighting: Weighting,
 ) {
-  listed = events.map(((kind, on)) => Event { subject: "Ann", kind: kind.name, time: day(on) })
-  policy = Policy { lookbacks: Map.of(Kind.all, kind => (kind.name, 24h * 10)) }
-  split = link(listed, [gift(10, value)], policy).credit(weighting.rule())[0]
-  expect_split(split, listed.sorted_by(event => event.time), value, weighting)
+  model = Model.of_full_trail(events, value)
+  split = link(model.events, model.outcomes, model.policy).credit(weighting.rule())[0]
+  expect_split(split, model.events.sorted_by(event => event.time), value, weighting)
 }
 
 fn expect_split(split: Split, trail: [Event], value: Int, weighting: Weighting) {

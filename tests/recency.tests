@@ -1,11 +1,8 @@
 // Recency's weights are calculated in floating point. These tests measure what that costs.
 import attribution { Event, Outcome, Policy, link }
 import random
-import ./charity { day }
+import ./charity { day, first_moment, last_moment }
 import ./exact
-
-const first_moment = Moment.checked_from_micros(-(1 << 59)) else panic("that's the first Moment")
-const last_moment = Moment.checked_from_micros(1 << 59) else panic("that's the last Moment")
 
 fn amounts(times: [Moment], value: Int, half_life: Duration) -> List<Int> {
   events = times.map(time => Event { subject: "Ann", kind: "letter", time })

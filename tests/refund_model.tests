@@ -96,16 +96,14 @@ test "refunds match the model if some outcomes name an event" (
   expect_refunds(link(model.events, model.outcomes, model.policy), weighting, requests)
 }
 
-// Most of a Sample's trails are short. Here every event is in the one trail.
 test "a full trail's refunds match the model, for any value" (
   events: List<(Kind, Day)>,
   value: Int,
   weighting: Weighting,
   requests: List<Request>,
 ) {
-  listed = events.map(((kind, on)) => Event { subject: "Ann", kind: kind.name, time: day(on) })
-  policy = Policy { lookbacks: Map.of(Kind.all, kind => (kind.name, 24h * 10)) }
-  expect_refunds(link(listed, [gift(10, value)], policy), weighting, requests)
+  model = Model.of_full_trail(events, value)
+  expect_refunds(link(model.events, model.outcomes, model.policy), weighting, requests)
 }
 
 fn fault(refunds: [Refund], index: Size, outcomes: [Outcome]) -> RefundFault? {

@@ -1,5 +1,5 @@
-import attribution { Credit, History, Policy, Refund, RefundError, Rule, Split, Step, link }
-import ./charity { call, day, gift, letter, monthly, refund }
+import attribution { Credit, History, Refund, RefundError, Rule, Split, Step, link }
+import ./charity { call, day, gift, letter, monthly, refund, using_up }
 
 // What each refund takes from each event in its outcome's trail.
 fn amounts(history: History, rule: Rule, refunds: [Refund]) -> List<List<Int>> {
@@ -7,8 +7,7 @@ fn amounts(history: History, rule: Rule, refunds: [Refund]) -> List<List<Int>> {
 }
 
 test "a refund is taken from the event that earned the gift, and uses up and frees nothing" {
-  policy = Policy { ..monthly, uses_up_events: true }
-  history = link([letter(1), call(8)], [gift(5, 10_000), gift(11, 3_000)], policy)
+  history = link([letter(1), call(8)], [gift(5, 10_000), gift(11, 3_000)], using_up(monthly))
   expect history.take_back(:even, [refund(10, 10_000)])
     == [Split { credits: [Credit { event: 0, amount: 10_000 }], unattributed: 0 }]
   expect history.trails[1] == [1]
@@ -39,19 +38,21 @@ test "the refund of a gift with no trail is unattributed" {
   expect history.take_back(:even, [refund(5, 200)]) == [Split { credits: [], unattributed: 200 }]
 }
 
-fn score(step: Step, scores: List<Int>) -> Int { scores[step.outcome_index] }
+fn score_by_outcome(step: Step, scores: List<Int>) -> Int { scores[step.outcome_index] }
 
 test "the refund of a gift whose trail has no weight is unattributed, and lists that trail" {
   history = link([letter(1)], [gift(3, 500)], monthly)
   credits: List<Credit> = [Credit { event: 0, amount: 0 }]
-  expect history.take_back(:custom(score(_, [0])), [refund(5, 200), refund(6, 300)])
+  expect history.take_back(:custom(score_by_outcome(_, [0])), [refund(5, 200), refund(6, 300)])
     == [Split { credits, unattributed: 200 }, Split { credits, unattributed: 300 }]
 }
 
 test "a bad rule is refused, even if only a gift with no refund shows its fault" {
   history = link([letter(1)], [gift(3), gift(4)], monthly)
   expect history.take_back(:recency(0s), []) fails :half_life_not_positive(_)
-  expect history.take_back(:custom(score(_, [1, -1])), [refund(5, 1)]) fails :negative_weight(-1)
+  expect history.take_back(:custom(score_by_outcome(_, [1, -1])), [
+    refund(5, 1),
+  ]) fails :negative_weight(-1)
 }
 
 test "a refund needs an outcome, a positive amount and a time that isn't earlier" {

@@ -1,9 +1,7 @@
 import attribution {
   AnswerError, Credit, Event, History, Outcome, Policy, Positions, Repeats, Rule, Split, Step, link,
 }
-import ./charity { call, day, days, gift, letter, monthly, refund, reply, usual }
-
-const using_up = Policy { ..monthly, uses_up_events: true }
+import ./charity { call, day, days, gift, letter, monthly, refund, reply, usual, using_up }
 
 fn mailing() -> List<Event> { [letter(1), letter(8), call(15)] }
 
@@ -55,17 +53,17 @@ test "any one of a run can be named under every policy" {
 
 test "a donor who answers two appeals has both credited" {
   outcomes = [reply(3, to: 0, value: 100), reply(4, to: 1, value: 200)]
-  expect totals(link([letter(1), call(2)], outcomes, using_up)) == (100, 200, 0)
+  expect totals(link([letter(1), call(2)], outcomes, using_up(monthly))) == (100, 200, 0)
 }
 
 test "a late code doesn't spoil the next gift" {
   outcomes = [reply(32, to: 0, value: 1_000), each(reply(33, to: 1, value: 500), gift(33, 500))]
-  expect totals(link([letter(1), call(30)], outcomes, using_up)) == (0, 500, 1_000)
+  expect totals(link([letter(1), call(30)], outcomes, using_up(monthly))) == (0, 500, 1_000)
 }
 
 test "a gift that names an event leaves the others for the next gift" {
   outcomes = [reply(3, to: 0, value: 1_000), gift(5, 600)]
-  history = link([letter(1), call(2), call(4)], outcomes, using_up)
+  history = link([letter(1), call(2), call(4)], outcomes, using_up(monthly))
   expect history.trails == [[0], [1, 2]]
   expect history.credit(:even)[1].credits.map(credit => credit.amount) == [300, 300]
   expect totals(history) == (1_000, 600, 0)
@@ -79,27 +77,28 @@ test "an event earns once, whether a code or a gift without one uses it up" {
     reply(6, to: 1, value: 800),
   ]
 
-  history = link([letter(1), call(2)], outcomes, using_up)
+  history = link([letter(1), call(2)], outcomes, using_up(monthly))
   expect history.trails == [[0], [], [1], []]
   expect totals(history) == (100, 400, 1_000)
 }
 
 test "gifts at one time take turns as they're listed, with a code or without" {
   (events, coded, plain) = ([letter(1), call(2)], reply(3, to: 0, value: 100), gift(3, 200))
-  expect totals(link(events, [coded, plain], using_up)) == (100, 200, 0)
-  expect totals(link(events, [plain, coded], using_up)) == (100, 100, 100)
+  expect totals(link(events, [coded, plain], using_up(monthly))) == (100, 200, 0)
+  expect totals(link(events, [plain, coded], using_up(monthly))) == (100, 100, 100)
 }
 
 test "two runs join when a code uses up the event between them" {
   outcomes = [reply(4, to: 1, value: 100), gift(5, 300), reply(6, to: 2, value: 500)]
-  policy = Policy { ..using_up, repeats: :first_of_run }
+  policy = Policy { ..using_up(monthly), repeats: :first_of_run }
   history = link([letter(1), call(2), letter(3)], outcomes, policy)
   expect history.trails == [[1], [0], []]
   expect totals(history) == (300, 100, 500)
 }
 
 test "a named event is used up even if it weighs 0 or its gift is refunded" {
-  history = link([letter(1), call(2)], [reply(3, to: 0, value: 100), gift(5, 200)], using_up)
+  history =
+    link([letter(1), call(2)], [reply(3, to: 0, value: 100), gift(5, 200)], using_up(monthly))
   expect history.trails == [[0], [1]]
   expect totals(history, :by_kind(Map.of_pairs([("letter", 0), ("call", 1)]))) == (0, 200, 100)
 
@@ -164,20 +163,21 @@ test "a named event that was used up earns nothing further" {
   )
 
   outcomes = [reply(5, to: 0), earliest, gift(6)]
-  expect link(events, outcomes, using_up).trails == trails
+  expect link(events, outcomes, using_up(monthly)).trails == trails
   expect link(events, outcomes, monthly).trails[0] == [0]
 }
 
 test "naming an event that isn't eligible uses up nothing" {
   outcomes = [reply(2, to: 1), gift(4), gift(4, subject: "Bob")]
   events = [letter(1), call(3), letter(1, "Bob")]
-  expect link(events, [reply(1, to: 2)] + outcomes, using_up).trails == [[], [], [0, 1], [2]]
+  expect link(events, [reply(1, to: 2)] + outcomes, using_up(monthly)).trails
+    == [[], [], [0, 1], [2]]
 }
 
 test "a code at its event's very time, or from another donor, leaves it for a later gift" {
   bobs = Outcome { ..reply(2, to: 0, value: 50), subject: "Bob" }
   outcomes = [reply(1, to: 0, value: 70), bobs, gift(3, 100)]
-  expect totals(link([letter(1)], outcomes, using_up)) == (100, 0, 120)
+  expect totals(link([letter(1)], outcomes, using_up(monthly))) == (100, 0, 120)
 }
 
 test "an index that isn't in the list of events is refused" {

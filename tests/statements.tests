@@ -1,11 +1,8 @@
-import attribution {
-  History, Period, PeriodError, Policy, Refund, RefundError, Rule, Step, TooLarge, link,
-}
-import ./charity { call, day, days, gift, letter, monthly, refund }
+import attribution { History, Period, PeriodError, Refund, RefundError, Rule, Step, TooLarge, link }
+import ./charity { call, day, days, gift, letter, monthly, refund, using_up }
 
 const most = Int.max_value()
 const zeros = (0, 0, 0)
-const using_up = Policy { ..monthly, uses_up_events: true }
 
 // What was earned, what was taken back and the net, for letters, calls and what's unattributed.
 fn rows(history: History, refunds: [Refund], period: Period) -> List<(Int, Int, Int)> {
@@ -17,7 +14,7 @@ fn rows(history: History, refunds: [Refund], period: Period) -> List<(Int, Int, 
 }
 
 test "a refund is charged to the letter that earned the gift, and not to a later call" {
-  history = link([letter(1), call(8)], [gift(5, 10_000), gift(11, 3_000)], using_up)
+  history = link([letter(1), call(8)], [gift(5, 10_000), gift(11, 3_000)], using_up(monthly))
   expect rows(history, [refund(10, 10_000)], days())
     == [(10_000, 10_000, 0), (3_000, 0, 3_000), zeros]
 }
@@ -41,7 +38,7 @@ test "an unattributed gift and its refund are in the unattributed row" {
 }
 
 fn two_gifts() -> History {
-  link([letter(1), call(2), call(12)], [gift(10, 1_000), gift(20, 600)], using_up)
+  link([letter(1), call(2), call(12)], [gift(10, 1_000), gift(20, 600)], using_up(monthly))
 }
 
 test "a period includes its start and excludes its end, for gifts and refunds alike" {

@@ -1,5 +1,5 @@
 import attribution { Event, Outcome, Policy, Repeats, link }
-import ./charity { call, day, gift, letter, usual }
+import ./charity { call, day, first_moment, gift, last_moment, letter, usual, using_up }
 
 test "a trail has the subject's earlier events, oldest first" {
   events = [call(9), letter(11), letter(5, "Bob"), letter(1)]
@@ -39,12 +39,11 @@ test "either list may be empty" {
 }
 
 test "a lookback is exact from the first possible moment to the last" {
-  start = Moment.checked_from_micros(-(1 << 59)) else panic("that's the first Moment")
-  end = Moment.checked_from_micros(1 << 59) else panic("that's the last Moment")
-  lookbacks: Map<Text, Duration> =
-    Map.of_pairs([("letter", end - start), ("call", end - start - 1us)])
-  events = [Event { ..letter(0), time: start }, Event { ..call(0), time: start }]
-  expect link(events, [Outcome { ..gift(0), time: end }], Policy { lookbacks }).trails == [[0]]
+  span = last_moment - first_moment
+  lookbacks: Map<Text, Duration> = Map.of_pairs([("letter", span), ("call", span - 1us)])
+  events = [Event { ..letter(0), time: first_moment }, Event { ..call(0), time: first_moment }]
+  outcomes = [Outcome { ..gift(0), time: last_moment }]
+  expect link(events, outcomes, Policy { lookbacks }).trails == [[0]]
 }
 
 test "a missing or negative lookback is refused" {
@@ -53,22 +52,20 @@ test "a missing or negative lookback is refused" {
   expect link([], [], backward) fails :negative_lookback("call")
 }
 
-const using_up = Policy { ..usual, uses_up_events: true }
-
 test "outcomes share events, unless the earlier outcome uses them up" {
   events = [letter(1), letter(3), letter(5)]
   outcomes = [gift(7), gift(6), gift(4)]
   expect link(events, outcomes, usual).trails == [[0, 1, 2], [0, 1, 2], [0, 1]]
-  expect link(events, outcomes, using_up).trails == [[], [2], [0, 1]]
+  expect link(events, outcomes, using_up(usual)).trails == [[], [2], [0, 1]]
 }
 
 test "of two outcomes at the same time, the one that's listed first uses the events up" {
-  expect link([letter(1)], [gift(2, 5), gift(2, 900)], using_up).trails == [[0], []]
+  expect link([letter(1)], [gift(2, 5), gift(2, 900)], using_up(usual)).trails == [[0], []]
 }
 
 test "an outcome doesn't use up an event that isn't eligible for it" {
   outcomes = [gift(2), gift(3), gift(4, subject: "Bob")]
-  expect link([letter(2), letter(1, "Bob")], outcomes, using_up).trails == [[], [0], [1]]
+  expect link([letter(2), letter(1, "Bob")], outcomes, using_up(usual)).trails == [[], [0], [1]]
 }
 
 fn collapsed(events: [Event], repeats: Repeats) -> List<Size> {
@@ -90,7 +87,7 @@ test "an event beyond its lookback neither breaks a run nor hides its repeat" {
 }
 
 test "a collapsed repeat is used up too" {
-  policy = Policy { ..using_up, repeats: :first_of_kind }
+  policy = Policy { ..using_up(usual), repeats: :first_of_kind }
   expect link([letter(1), letter(2)], [gift(3), gift(4)], policy).trails == [[0], []]
 }
 
