@@ -51,61 +51,6 @@ test "any one of a run can be named under every policy" {
   expect link([letter(1), letter(2), letter(3)], [reply(4, to)], policy).trails == [[to]]
 }
 
-test "a donor who answers two appeals has both credited" {
-  outcomes = [reply(3, to: 0, value: 100), reply(4, to: 1, value: 200)]
-  expect totals(link([letter(1), call(2)], outcomes, using_up(monthly))) == (100, 200, 0)
-}
-
-test "a late code doesn't spoil the next gift" {
-  outcomes = [reply(32, to: 0, value: 1_000), each(reply(33, to: 1, value: 500), gift(33, 500))]
-  expect totals(link([letter(1), call(30)], outcomes, using_up(monthly))) == (0, 500, 1_000)
-}
-
-test "a gift that names an event leaves the others for the next gift" {
-  outcomes = [reply(3, to: 0, value: 1_000), gift(5, 600)]
-  history = link([letter(1), call(2), call(4)], outcomes, using_up(monthly))
-  expect history.trails == [[0], [1, 2]]
-  expect history.credit(:even)[1].credits.map(credit => credit.amount) == [300, 300]
-  expect totals(history) == (1_000, 600, 0)
-}
-
-test "an event earns once, whether a code or a gift without one uses it up" {
-  outcomes = [
-    reply(3, to: 0, value: 100),
-    reply(4, to: 0, value: 200),
-    gift(5, 400),
-    reply(6, to: 1, value: 800),
-  ]
-
-  history = link([letter(1), call(2)], outcomes, using_up(monthly))
-  expect history.trails == [[0], [], [1], []]
-  expect totals(history) == (100, 400, 1_000)
-}
-
-test "gifts at one time take turns as they're listed, with a code or without" {
-  (events, coded, plain) = ([letter(1), call(2)], reply(3, to: 0, value: 100), gift(3, 200))
-  expect totals(link(events, [coded, plain], using_up(monthly))) == (100, 200, 0)
-  expect totals(link(events, [plain, coded], using_up(monthly))) == (100, 100, 100)
-}
-
-test "two runs join when a code uses up the event between them" {
-  outcomes = [reply(4, to: 1, value: 100), gift(5, 300), reply(6, to: 2, value: 500)]
-  policy = Policy { ..using_up(monthly), repeats: :first_of_run }
-  history = link([letter(1), call(2), letter(3)], outcomes, policy)
-  expect history.trails == [[1], [0], []]
-  expect totals(history) == (300, 100, 500)
-}
-
-test "a named event is used up even if it weighs 0 or its gift is refunded" {
-  history =
-    link([letter(1), call(2)], [reply(3, to: 0, value: 100), gift(5, 200)], using_up(monthly))
-  expect history.trails == [[0], [1]]
-  expect totals(history, :by_kind(Map.of_pairs([("letter", 0), ("call", 1)]))) == (0, 200, 100)
-
-  statement = history.statement(:even, [refund(4, 100)], days())
-  expect statement.by_kind.values().map(row => row.net) == [0, 200]
-}
-
 test "a named event that weighs 0 leaves the value unattributed" {
   outcomes = [reply(3, to: 0, value: 100), reply(4, to: 1, value: 200)]
   history = link([letter(1), call(2)], outcomes, monthly)
@@ -154,32 +99,6 @@ test "a named event at the outcome's own time only counts if the policy says so"
   expect link(events, outcomes, Policy { ..policy, counts_same_time: true }).trails == [[1]]
 }
 
-test "a named event that was used up earns nothing further" {
-  events = [letter(1), call(2), call(4)]
-  (earliest, trails) = each<(Outcome, List<List<Size>>)>(
-    (gift(3), [[], [0, 1], [2]]),
-    (reply(3, to: 0), [[], [0], [1, 2]]),
-    (reply(3, to: 1), [[0], [1], [2]]),
-  )
-
-  outcomes = [reply(5, to: 0), earliest, gift(6)]
-  expect link(events, outcomes, using_up(monthly)).trails == trails
-  expect link(events, outcomes, monthly).trails[0] == [0]
-}
-
-test "naming an event that isn't eligible uses up nothing" {
-  outcomes = [reply(2, to: 1), gift(4), gift(4, subject: "Bob")]
-  events = [letter(1), call(3), letter(1, "Bob")]
-  expect link(events, [reply(1, to: 2)] + outcomes, using_up(monthly)).trails
-    == [[], [], [0, 1], [2]]
-}
-
-test "a code at its event's very time, or from another donor, leaves it for a later gift" {
-  bobs = Outcome { ..reply(2, to: 0, value: 50), subject: "Bob" }
-  outcomes = [reply(1, to: 0, value: 70), bobs, gift(3, 100)]
-  expect totals(link([letter(1)], outcomes, using_up(monthly))) == (100, 0, 120)
-}
-
 test "an index that isn't in the list of events is refused" {
   to = each(3, -1, Int.max_value(), Int.min_value())
   expect link(mailing(), [gift(16), reply(16, to)], monthly) fails AnswerError { outcome: 1 }
@@ -193,4 +112,83 @@ test "the refusal gives the first outcome that's listed with a bad index" {
 
 test "a bad policy is refused before a bad index" {
   expect link([call(1)], [reply(2, 1)], Policy { lookbacks: Map() }) fails :no_lookback("call")
+}
+
+// The rest are about what a gift with a code uses up.
+
+test "a gift that names an event leaves the others for the next gift, with a code or without" {
+  answers_two_appeals = [reply(3, to: 0, value: 100), reply(4, to: 1, value: 200)]
+  expect totals(link([letter(1), call(2)], answers_two_appeals, using_up(monthly))) == (100, 200, 0)
+
+  outcomes = [reply(3, to: 0, value: 1_000), gift(5, 600)]
+  history = link([letter(1), call(2), call(4)], outcomes, using_up(monthly))
+  expect history.trails == [[0], [1, 2]]
+  expect history.credit(:even)[1].credits.map(credit => credit.amount) == [300, 300]
+  expect totals(history) == (1_000, 600, 0)
+}
+
+test "naming an event that isn't eligible uses up nothing" {
+  // The first code comes too late.
+  late = [reply(32, to: 0, value: 1_000), each(reply(33, to: 1, value: 500), gift(33, 500))]
+  expect totals(link([letter(1), call(30)], late, using_up(monthly))) == (0, 500, 1_000)
+
+  // One code comes at its event's very time, and one from another donor.
+  bobs = Outcome { ..reply(2, to: 0, value: 50), subject: "Bob" }
+  mistaken = [reply(1, to: 0, value: 70), bobs, gift(3, 100)]
+  expect totals(link([letter(1)], mistaken, using_up(monthly))) == (100, 0, 120)
+
+  // One code is for another donor's event, and one for an event that's still to come.
+  events = [letter(1), call(3), letter(1, "Bob")]
+  outcomes = [reply(1, to: 2), reply(2, to: 1), gift(4), gift(4, subject: "Bob")]
+  expect link(events, outcomes, using_up(monthly)).trails == [[], [], [0, 1], [2]]
+}
+
+test "an event earns once, whether a code or a gift without one uses it up" {
+  outcomes = [
+    reply(3, to: 0, value: 100),
+    reply(4, to: 0, value: 200),
+    gift(5, 400),
+    reply(6, to: 1, value: 800),
+  ]
+
+  history = link([letter(1), call(2)], outcomes, using_up(monthly))
+  expect history.trails == [[0], [], [1], []]
+  expect totals(history) == (100, 400, 1_000)
+}
+
+test "an earlier gift takes its turn before a code, even if it's listed later" {
+  events = [letter(1), call(2), call(4)]
+  (earliest, trails) = each<(Outcome, List<List<Size>>)>(
+    (gift(3), [[], [0, 1], [2]]),
+    (reply(3, to: 0), [[], [0], [1, 2]]),
+    (reply(3, to: 1), [[0], [1], [2]]),
+  )
+
+  outcomes = [reply(5, to: 0), earliest, gift(6)]
+  expect link(events, outcomes, using_up(monthly)).trails == trails
+  expect link(events, outcomes, monthly).trails[0] == [0]
+}
+
+test "gifts at one time take turns as they're listed, with a code or without" {
+  (events, coded, plain) = ([letter(1), call(2)], reply(3, to: 0, value: 100), gift(3, 200))
+  expect totals(link(events, [coded, plain], using_up(monthly))) == (100, 200, 0)
+  expect totals(link(events, [plain, coded], using_up(monthly))) == (100, 100, 100)
+}
+
+test "two runs join when a code uses up the event between them" {
+  outcomes = [reply(4, to: 1, value: 100), gift(5, 300), reply(6, to: 2, value: 500)]
+  policy = Policy { ..using_up(monthly), repeats: :first_of_run }
+  history = link([letter(1), call(2), letter(3)], outcomes, policy)
+  expect history.trails == [[1], [0], []]
+  expect totals(history) == (300, 100, 500)
+}
+
+test "a named event is used up even if it weighs 0 or its gift is refunded" {
+  history =
+    link([letter(1), call(2)], [reply(3, to: 0, value: 100), gift(5, 200)], using_up(monthly))
+  expect history.trails == [[0], [1]]
+  expect totals(history, :by_kind(Map.of_pairs([("letter", 0), ("call", 1)]))) == (0, 200, 100)
+
+  statement = history.statement(:even, [refund(4, 100)], days())
+  expect statement.by_kind.values().map(row => row.net) == [0, 200]
 }
