@@ -1,5 +1,6 @@
-// Runs large histories through the package, including shapes on which a search of all events for
-// each outcome would take hours.
+// Runs the sizes that README.md gives through a built program, prints how long each call takes, and
+// checks that the answers add up. tests/growth.tests tries smaller histories under every policy,
+// against the tests' time limit. The shapes that both have are here to be timed at full speed.
 import attribution { Event, History, Outcome, Period, Policy, Positions, Refund, Repeats, Rule }
 import random
 
@@ -134,19 +135,25 @@ fn run_refunds(title: Str, history: History, refunds: [Refund]) {
   }
 }
 
+fn small_refund(history: History, outcome: Int, edit rng: random.Rng) -> Refund {
+  time = history.outcomes[outcome].time + 1s * rng.below(year)
+  Refund { outcome, time, amount: 1 + rng.below(10) }
+}
+
 fn many_refunds() {
   var rng = random.new(2)
   events = many_events(edit rng)
   outcomes = many_outcomes(edit rng).map(gift => Outcome { ..gift, value: gift.value + 1_000_000 })
   history = attribution.link(events, outcomes, usual)
+
+  run_refunds("refunds of many gifts", history, List.filled_by(100_000, _ => {
+    outcome = rng.below(200_000)
+    small_refund(history, outcome, edit rng)
+  }))
+
   largest = history.trails.find_max_by(trail => trail.size) else panic("there are outcomes")
-  for title in ["refunds of many gifts", "refunds of one gift"] {
-    run_refunds(title, history, List.filled_by(100_000, _ => {
-      outcome = if title == "refunds of one gift" { largest } else { rng.below(200_000) }
-      time = history.outcomes[outcome].time + 1s * rng.below(year)
-      Refund { outcome, time, amount: 1 + rng.below(10) }
-    }))
-  }
+  refunds = List.filled_by(100_000, _ => small_refund(history, largest, edit rng))
+  run_refunds("refunds of one gift", history, refunds)
 }
 
 fn main() {

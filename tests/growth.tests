@@ -1,5 +1,6 @@
-// The time that a call takes has to go by the size of its input and of the trails. These tests take
-// seconds if it does, and run far past Stet's time limit if it goes by events times outcomes.
+// Checks that the time a call takes goes by the size of its input and of the trails. Each test has
+// a shape that a simpler method would be slow on. It takes seconds, and would run far past Stet's
+// time limit if the time went by events times outcomes. test/large.stet runs README.md's sizes.
 import attribution { Event, Outcome, Policy, Refund, Repeats, Rule, link }
 import ./charity { day, days, gift, letter, monthly, reply, score_by_event, usual }
 
