@@ -19,6 +19,7 @@ None.
 - A statement counts a negative value as earned, and not as taken back.
 - Repeats are collapsed after lookbacks are applied, so an expired event neither hides its repeat nor breaks a run.
 - A bad lookback, half-life, position or weight of a kind is refused even if no trail would use it.
+- Under `:by_kind`, a kind with no events needs no weight, and a weight for a kind that isn't in the policy earns nothing.
 - A rule that `credit` refuses is refused for refunds and statements too, even if the outcome at fault has no refund.
 - A comparison of no rules still refuses bad refunds, and a period that ends before it starts.
 - `link` refuses a bad policy before a bad reply code. If several outcomes are at fault, the refusal names the first that's listed, and if several refunds are, the first in the order that they apply.

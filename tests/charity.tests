@@ -1,5 +1,5 @@
 // Short ways to write a donor's history.
-import attribution { Event, Outcome, Period, Policy, Refund, Step }
+import attribution { Event, History, Outcome, Period, Policy, Refund, Rule, Step }
 
 // The ends of a Moment's range.
 pub const first_moment = Moment.checked_from_micros(-(1 << 59)) else panic("it's in range")
@@ -42,3 +42,9 @@ pub fn using_up(policy: Policy) -> Policy { Policy { ..policy, uses_up_events: t
 
 // A custom rule that gives each event its own weight.
 pub fn score_by_event(step: Step, scores: List<Int>) -> Int { scores[step.event_index] }
+
+// The totals of letters, calls and what's unattributed.
+pub fn totals(history: History, rule: Rule = :even) -> (Int, Int, Int) {
+  all = history.totals(rule)
+  (all.by_kind["letter"], all.by_kind["call"], all.unattributed)
+}

@@ -1,6 +1,6 @@
 import attribution { Credit, Event, Positions, Rule, Split, Step, link }
 import big { Integer }
-import ./charity { call, gift, letter, score_by_event, usual }
+import ./charity { call, gift, letter, score_by_event, totals, usual }
 import ./exact
 
 const u_shape = Positions { first: 40, middle: 20, last: 40 }
@@ -57,6 +57,12 @@ test "spare units go to the largest remainders, and then to the earlier events" 
   expect amounts(letters(3), 0, :even) == [0, 0, 0]
 }
 
+test "no spare unit carries over to the next outcome" {
+  history = link([letter(1), call(2)], [gift(3, 1), gift(4, 1), gift(5, 1)], usual)
+  expect history.trails == [[0, 1], [0, 1], [0, 1]]
+  expect totals(history) == (3, 0, 0)
+}
+
 test "the largest values and weights are divided exactly" {
   huge = Rule.position(Positions { first: Int.max_value(), middle: 0, last: Int.max_value() })
   expect amounts(letters(2), Int.max_value(), huge) == [1 << 62, (1 << 62) - 1]
@@ -93,6 +99,13 @@ fn kind_weights(for_letter: Int, for_call: Int) -> Rule {
 test "by kind, every event has its kind's weight" {
   expect amounts([letter(1), letter(5), call(9)], 100, kind_weights(1, 3)) == [20, 20, 60]
   expect link([letter(1)], [gift(2)], usual).credit(kind_weights(0, 3))[0].unattributed == 100
+}
+
+test "a kind with no events needs no weight, and a weight for an unknown kind is ignored" {
+  rule = Rule.by_kind(Map.of_pairs([("letter", 2), ("visit", 5)]))
+  history = link([letter(1)], [gift(2, 100)], usual)
+  expect totals(history, rule) == (100, 0, 0)
+  expect history.totals(rule).by_kind.keys() == ["letter", "call"]
 }
 
 test "a kind whose weight is missing or negative is refused, even if it's in no trail" {

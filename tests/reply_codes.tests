@@ -1,15 +1,9 @@
 import attribution {
-  AnswerError, Credit, Event, History, Outcome, Policy, Positions, Repeats, Rule, Split, Step, link,
+  AnswerError, Credit, Event, Outcome, Policy, Positions, Repeats, Rule, Split, Step, link,
 }
-import ./charity { call, day, days, gift, letter, monthly, refund, reply, usual, using_up }
+import ./charity { call, day, days, gift, letter, monthly, refund, reply, totals, usual, using_up }
 
 fn mailing() -> List<Event> { [letter(1), letter(8), call(15)] }
-
-// The totals of letters, calls and what's unattributed.
-fn totals(history: History, rule: Rule = :even) -> (Int, Int, Int) {
-  all = history.totals(rule)
-  (all.by_kind["letter"], all.by_kind["call"], all.unattributed)
-}
 
 test "the named event is alone in the trail, and gets the whole value under each rule" {
   history = link(mailing(), [reply(16, to: 1, value: 7_000)], monthly)
@@ -43,6 +37,20 @@ test "a named event isn't collapsed as a repeat" {
   history = link(events, [reply(16, to: 2, value: 500), gift(17, 300)], policy)
   expect history.trails == [[2], [1, 0]]
   expect totals(history) == (650, 150, 0)
+}
+
+test "gifts with a code and without can be mixed while the first of a kind expires" {
+  outcomes = [
+    gift(5, 100),
+    reply(9, to: 2, value: 200),
+    gift(9, 400),
+    reply(10, to: 1, value: 800),
+    gift(10, 1_600),
+  ]
+
+  history = link([call(1), call(2), call(3)], outcomes, Policy { ..usual, repeats: :first_of_kind })
+  expect history.trails == [[0], [2], [1], [], [2]]
+  expect totals(history) == (0, 2_300, 800)
 }
 
 test "any one of a run can be named under every policy" {
@@ -167,6 +175,20 @@ test "an earlier gift takes its turn before a code, even if it's listed later" {
   outcomes = [reply(5, to: 0), earliest, gift(6)]
   expect link(events, outcomes, using_up(monthly)).trails == trails
   expect link(events, outcomes, monthly).trails[0] == [0]
+}
+
+test "each donor's codes use up that donor's own events, however the gifts are listed" {
+  events = [letter(1, "Abe"), call(2, "Abe"), letter(1, "Bob"), call(2, "Bob"), letter(3, "Cy")]
+  outcomes = [
+    gift(6, 800, "Bob"),
+    Outcome { ..gift(5, 400, "Cy"), answers: 4 },
+    Outcome { ..gift(4, 200, "Bob"), answers: 3 },
+    Outcome { ..gift(3, 100, "Abe"), answers: 0 },
+  ]
+
+  history = link(events, outcomes, using_up(usual))
+  expect history.trails == [[2], [4], [3], [0]]
+  expect totals(history) == (1_300, 200, 0)
 }
 
 test "gifts at one time take turns as they're listed, with a code or without" {

@@ -1,12 +1,20 @@
-import attribution { History, Period, PeriodError, Refund, RefundError, Rule, Step, TooLarge, link }
-import ./charity { call, day, days, gift, letter, monthly, refund, using_up }
+import attribution {
+  Credit, History, Period, PeriodError, Policy, Positions, Refund, RefundError, Rule, Step,
+  TooLarge, link,
+}
+import ./charity { call, day, days, gift, letter, monthly, refund, using_up, usual }
 
 const most = Int.max_value()
 const zeros = (0, 0, 0)
 
 // What was earned, what was taken back and the net, for letters, calls and what's unattributed.
-fn rows(history: History, refunds: [Refund], period: Period) -> List<(Int, Int, Int)> {
-  statement = history.statement(:even, refunds, period)
+fn rows(
+  history: History,
+  refunds: [Refund],
+  period: Period,
+  rule: Rule = :even,
+) -> List<(Int, Int, Int)> {
+  statement = history.statement(rule, refunds, period)
   expect statement.by_kind.keys() == ["letter", "call"]
   (statement.by_kind.values() + [statement.unattributed]).map(
     row => (row.earned, row.taken_back, row.net)
@@ -35,6 +43,21 @@ test "refunds before the period count toward what each event holds" {
 test "an unattributed gift and its refund are in the unattributed row" {
   history = link([letter(4)], [gift(3, 500)], monthly)
   expect rows(history, [refund(5, 200)], days()) == [zeros, zeros, (500, 200, 300)]
+}
+
+test "a late refund is charged by position to the events that were kept of each run" {
+  events = [letter(1), letter(2), letter(5), call(3), call(4)]
+  history = link(events, [gift(6, 1_001)], Policy { ..usual, repeats: :last_of_run })
+  rule = Rule.position(Positions { first: 40, middle: 20, last: 40 })
+  expect history.credit(rule)[0].credits == [
+    Credit { event: 1, amount: 401 },
+    Credit { event: 4, amount: 200 },
+    Credit { event: 2, amount: 400 },
+  ]
+
+  refunds = [refund(40, 500)]
+  expect history.take_back(rule, refunds)[0].credits.map(part => part.amount) == [200, 100, 200]
+  expect rows(history, refunds, days(31), rule) == [(0, 400, -400), (0, 100, -100), zeros]
 }
 
 fn two_gifts() -> History {

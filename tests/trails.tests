@@ -1,10 +1,17 @@
 import attribution { Event, Outcome, Policy, Repeats, link }
-import ./charity { call, day, first_moment, gift, last_moment, letter, usual, using_up }
+import ./charity { call, day, first_moment, gift, last_moment, letter, totals, usual, using_up }
 
 test "a trail has the subject's earlier events, oldest first" {
   events = [call(9), letter(11), letter(5, "Bob"), letter(1)]
   outcomes = [gift(10, subject: "Cy"), gift(10), gift(10, subject: "Bob"), gift(0)]
   expect link(events, outcomes, usual).trails == [[], [3, 0], [2], []]
+}
+
+test "subjects are compared exactly as they're spelled" {
+  outcomes = [gift(2, 100, "ann"), gift(2, 200, "Ann "), gift(2, 400, "Ann")]
+  history = link([letter(1, "Ann")], outcomes, usual)
+  expect history.trails == [[], [], [0]]
+  expect totals(history) == (400, 0, 300)
 }
 
 test "each kind has its own lookback, which includes its last moment" {
@@ -17,6 +24,16 @@ test "an event at the outcome's own time only counts if the policy says so" {
   events = [call(5), Event { ..call(5), time: day(5) + 1us }]
   expect link(events, [gift(5)], usual).trails == [[]]
   expect link(events, [gift(5)], Policy { ..usual, counts_same_time: true }).trails == [[0]]
+}
+
+test "with a lookback of 0, an event only earns at its own time, and if the policy says so" {
+  (events, outcomes) = ([letter(1), call(4), call(5)], [gift(5, 100)])
+  policy = Policy { lookbacks: Map.of_pairs([("letter", 24h * 30), ("call", 0s)]) }
+  expect totals(link(events, outcomes, policy)) == (100, 0, 0)
+
+  history = link(events, outcomes, Policy { ..policy, counts_same_time: true })
+  expect history.trails == [[0, 2]]
+  expect totals(history) == (50, 50, 0)
 }
 
 test "events at the same time stay in the caller's order" {
@@ -66,6 +83,13 @@ test "of two outcomes at the same time, the one that's listed first uses the eve
 test "an outcome doesn't use up an event that isn't eligible for it" {
   outcomes = [gift(2), gift(3), gift(4, subject: "Bob")]
   expect link([letter(2), letter(1, "Bob")], outcomes, using_up(usual)).trails == [[], [0], [1]]
+}
+
+test "an outcome worth 0 or less uses events up, and leaves a real gift unattributed" {
+  value = each(0, -50)
+  history = link([letter(1)], [gift(4, value), gift(5, 1_000)], using_up(usual))
+  expect history.trails == [[0], []]
+  expect totals(history) == (value, 0, 1_000)
 }
 
 fn collapsed(events: [Event], repeats: Repeats) -> List<Size> {
