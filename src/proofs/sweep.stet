@@ -59,14 +59,10 @@ spec fn is_met_before(outcomes: [Outcome], a: Int, b: Int) -> Bool {
       or (first.subject == second.subject and has_earlier_turn(outcomes, a, b)))
 }
 
-spec fn are_turns(turns: [Size], outcomes: [Outcome], policy: Policy) -> Bool {
-  (every turn in turns { turn < outcomes.size })
-    and (every index, outcome in outcomes {
-      needs_sweep(outcome, policy) == any turn in turns { turn == index }
-    })
-    and every j in 0..turns.size {
-      every i in 0..j { is_met_before(outcomes, turns[i], turns[j]) }
-    }
+spec fn are_turns(turns: [Size], outcomes: [Outcome]) -> Bool {
+  (every turn in turns { turn < outcomes.size }) and every j in 0..turns.size {
+    every i in 0..j { is_met_before(outcomes, turns[i], turns[j]) }
+  }
 }
 
 // The sweep had already opened this window before it came to `turns[at]`.
@@ -133,7 +129,7 @@ proof fn open_windows_cover_the_turn(
   spec outcomes = now.outcomes
   spec policy = now.policy
 
-  require are_windows(windows, events, policy) and are_turns(turns, outcomes, policy)
+  require are_windows(windows, events, policy) and are_turns(turns, outcomes)
   require turns.get(at) == now.index and are_in_order(open) and not policy.uses_up_events
   require every window in open {
     window.is_from(events, policy) and window.is_eligible(outcomes[now.index], policy)

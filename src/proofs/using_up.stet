@@ -1,6 +1,13 @@
 // Why the events that an outcome finds unused are just those that are available to it.
 part of sweep
 
+// This sweep meets every outcome.
+spec fn are_all_turns(turns: [Size], outcomes: [Outcome]) -> Bool {
+  are_turns(turns, outcomes) and every index in 0..outcomes.size {
+    any turn in turns { turn == index }
+  }
+}
+
 // The marked events are those that the outcomes before `turns[at]` wanted.
 spec fn are_used(
   is_used: [Bool],
@@ -57,9 +64,9 @@ spec fn Turn.wants_just(self, wanted: [Size], was_used: [Bool]) -> Bool {
     }
 }
 
-proof fn open_windows_are_wanted(
+proof fn events_in_reach_are_wanted(
   now: Turn,
-  open: [Window],
+  in_reach: [Size],
   windows: [Window],
   start: Int,
   next: Int,
@@ -67,21 +74,20 @@ proof fn open_windows_are_wanted(
   turns: [Size],
   at: Int,
 ) {
-  require are_windows(windows, now.events, now.policy)
-    and are_turns(turns, now.outcomes, now.policy)
+  require are_windows(windows, now.events, now.policy) and are_turns(turns, now.outcomes)
   require turns.get(at) == now.index and now.outcomes[now.index].answers is none
-  require 0 <= start <= next <= windows.size and are_in_order(open)
+  require 0 <= start <= next <= windows.size
   require are_spent(windows[..start], was_used, turns, at, now.outcomes, now.policy)
-  require every window in open {
-    window.is_from(now.events, now.policy)
-      and window.is_eligible(now.outcomes[now.index], now.policy)
+  require every place, window in windows {
+    (place < next) == window.opens_before(now.outcomes[now.index], now.policy.counts_same_time)
   }
 
-  require every place in start..windows.size {
-    if windows[place].is_eligible(now.outcomes[now.index], now.policy) { open.has(windows[place]) }
-  }
+  require in_reach
+    == windows[start..next]
+      .filter(window => window.reaches(now.outcomes[now.index]))
+      .map(window => window.index)
 
-  claim now.wants_just(open.map(window => window.index), was_used)
+  claim now.wants_just(in_reach, was_used)
 }
 
 proof fn passed_windows_stay_spent(
@@ -94,8 +100,7 @@ proof fn passed_windows_stay_spent(
   turns: [Size],
   at: Int,
 ) {
-  require are_windows(windows, now.events, now.policy)
-    and are_turns(turns, now.outcomes, now.policy)
+  require are_windows(windows, now.events, now.policy) and are_turns(turns, now.outcomes)
   require turns.get(at) == now.index and 0 <= start <= next <= windows.size
   require are_spent(windows[..start], was_used, turns, at, now.outcomes, now.policy)
   require is_used.size == was_used.size == now.events.size
@@ -117,7 +122,7 @@ proof fn unused_events_give_the_trail(
   turns: [Size],
   at: Int,
 ) {
-  require now.policy.uses_up_events and are_turns(turns, now.outcomes, now.policy)
+  require now.policy.uses_up_events and are_all_turns(turns, now.outcomes)
   require turns.get(at) == now.index
     and are_used(was_used, now.events, now.outcomes, now.policy, turns, at)
   require now.wants_just(wanted, was_used) and found == wanted.filter(index => not was_used[index])
