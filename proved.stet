@@ -141,11 +141,15 @@ spec fn is_accounted_for(history: History, index: Size) -> Bool {
   }
 }
 
+// A Moment is at most this many microseconds before the epoch. Adding it to a time gives a measure
+// that's never negative, for an induction that goes back through earlier outcomes.
+const max_micros = 1 << 59
+
 // An appeal that a donor answered in time is never lost to a code for another, however late or
 // wrong.
 pub proof fn an_answered_event_is_not_lost(history: History, at: Size, named: Size) {
   require may_earn(history, named, at) and history.outcomes[at].answers == named
-  decreases ((1 << 59) + history.outcomes[at].time.micros(), at)
+  decreases (max_micros + history.outcomes[at].time.micros(), at)
   claim is_accounted_for(history, named)
 
   prove every other, rival in history.outcomes {

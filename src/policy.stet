@@ -63,7 +63,8 @@ pub spec fn has_earlier_turn(outcomes: [Outcome], a: Int, b: Int) -> Bool {
     and (first.time < second.time or (first.time == second.time and a < b))
 }
 
-// The event is eligible for the outcome, which names either it or none.
+// Where events are used up, the outcome would use up this one, unless an earlier outcome has.
+// That's so if the event is eligible for it, and it names either that event or none.
 pub spec fn Policy.is_wanted(self, index: Int, events: [Event], outcome: Outcome) -> Bool {
   events.get(index) is some(event)
     and @is_eligible(event, outcome)

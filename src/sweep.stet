@@ -1,7 +1,7 @@
 // Finds every outcome's trail in one pass, in order of subject and then time. There's one sweep for
 // events that can earn again, and one for events that are used up. This file has what both use.
 part sweep/reusing, sweep/using_up
-part proofs/stand_ins, proofs/sweep, proofs/using_up
+part proofs/reusing, proofs/stand_ins, proofs/sweep, proofs/using_up
 
 import ./kind_index
 import ./policy { Policy, has_earlier_turn }

@@ -2,19 +2,6 @@
 // include all that aren't repeats. Each repeat is hidden by one that isn't, which stands in for it.
 part of sweep
 
-// What the policy says of `outcomes[index]`.
-spec data Turn { events: [Event], outcomes: [Outcome], policy: Policy, index: Int }
-
-spec fn Turn.has(self, index: Int) -> Bool {
-  @policy.is_available(index, @events, @outcomes, @index)
-}
-
-spec fn Turn.is_repeat(self, index: Int) -> Bool {
-  @policy.is_repeat(index, @events, @outcomes, @index)
-}
-
-spec fn Turn.keeps(self, index: Int) -> Bool { @has(index) and not @is_repeat(index) }
-
 // Event `a` is older than event `b`, and the policy collapses them into one.
 spec fn Turn.joins(self, a: Int, b: Int) -> Bool {
   @has(a)
@@ -43,20 +30,25 @@ spec fn Turn.has_stand_in(self, index: Int) -> Bool {
   any kept in 0..@events.size { @keeps(kept) and (kept == index or @hides(kept, index)) }
 }
 
-// How far an event is from the end of a trail that the policy prefers, which an induction nears.
+// A Moment is at most this many microseconds from the epoch, on either side.
+const max_micros = 1 << 59
+
+// How far an event is from the end of a trail that the policy prefers, by time and then by index.
+// An induction's measure can't be negative, so time is counted from that end of a Moment's range.
 spec fn Turn.distance(self, index: Int) -> (Int, Int) {
   event = @events.get(index) else return (0, 0)
   time = event.time.micros()
   if @policy.repeats.keeps_first() {
-    ((1 << 59) + time, index)
+    (max_micros + time, index)
   } else {
-    ((1 << 59) - time, @events.size - index)
+    (max_micros - time, @events.size - index)
   }
 }
 
+// This induction moves away from the preferred end, so it measures what's left of the whole range.
 proof fn a_hidden_event_is_a_repeat(turn: Turn, winner: Int, loser: Int) {
   require turn.hides(winner, loser)
-  decreases ((1 << 60) - turn.distance(winner).0, turn.events.size - turn.distance(winner).1)
+  decreases (2 * max_micros - turn.distance(winner).0, turn.events.size - turn.distance(winner).1)
   claim turn.is_repeat(loser)
 
   prove every between in 0..turn.events.size {
@@ -153,8 +145,8 @@ proof fn neighbors_of_a_kind_are_joined(turn: Turn, found: [Size], at: Int) {
 proof fn a_cover_collapses_to_the_trail(turn: Turn, found: [Size], trail: [Size]) {
   require turn.is_covered_by(found) and every index in trail { found.has(index) }
   require repeats.drops_just_repeats(trail, found, turn.events, turn.policy.repeats)
-  claim turn.policy.collapses_to(trail, turn.events, turn.outcomes, turn.index)
-  claim turn.policy.allows_trail(trail, turn.events, turn.outcomes, turn.index)
+  claim turn.policy.collapses_to(trail, turn.events, turn.outcomes, turn.outcome_index)
+  claim turn.policy.allows_trail(trail, turn.events, turn.outcomes, turn.outcome_index)
 
   prove every at in 0..found.size {
     repeats.is_repeat_at(at, found, turn.events, turn.policy.repeats) == turn.is_repeat(found[at])
@@ -166,22 +158,5 @@ proof fn a_cover_collapses_to_the_trail(turn: Turn, found: [Size], trail: [Size]
     if turn.has(index) { turn.has_stand_in(index) }
   } by {
     an_event_has_a_stand_in(turn, index)
-  }
-}
-
-// A repeat stays one for later outcomes, unless its stand-in has expired and it's the heir.
-proof fn only_an_heir_stops_being_a_repeat(before: Turn, now: Turn, kept: Int, index: Int) {
-  require identical(now, Turn { ..before, index: now.index }) and not now.policy.uses_up_events
-  require has_earlier_turn(now.outcomes, before.index, now.index)
-  require before.hides(kept, index) and now.keeps(index)
-  claim now.policy.repeats.keeps_first() and not now.has(kept)
-  claim every other in 0..now.events.size {
-    if now.has(other) and are_same_kind(now.events, other, index) {
-      not is_older(now.events, other, index)
-    }
-  }
-
-  prove every other in 0..now.events.size { not now.hides(other, index) } by {
-    if now.hides(other, index) { a_hidden_event_is_a_repeat(now, other, index) }
   }
 }

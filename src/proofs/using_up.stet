@@ -36,10 +36,10 @@ spec fn are_spent(
   policy: Policy,
 ) -> Bool {
   every window in passed {
-    turns.get(at - 1) is some(turn)
-      and outcomes.get(turn) is some(previous)
-      and window.opens_before(previous, policy.counts_same_time)
-      and (is_used.get(window.index) == true or not window.reaches(previous))
+    window.was_met(turns, at, outcomes, policy)
+      and (is_used.get(window.index) == true
+        or (previous_outcome(turns, at, outcomes) is some(previous)
+          and not window.reaches(previous)))
   }
 }
 
@@ -50,7 +50,7 @@ spec fn are_marked(is_used: [Bool], was_used: [Bool], wanted: [Size]) -> Bool {
 }
 
 spec fn Turn.wants(self, index: Int) -> Bool {
-  @outcomes.get(@index) is some(outcome) and @policy.is_wanted(index, @events, outcome)
+  @outcomes.get(@outcome_index) is some(outcome) and @policy.is_wanted(index, @events, outcome)
 }
 
 // The list is in order, and has only events that the outcome wants, among them all that are unused.
@@ -75,16 +75,17 @@ proof fn events_in_reach_are_wanted(
   at: Int,
 ) {
   require are_windows(windows, now.events, now.policy) and are_turns(turns, now.outcomes)
-  require turns.get(at) == now.index and now.outcomes[now.index].answers is none
+  require turns.get(at) == now.outcome_index and now.outcomes[now.outcome_index].answers is none
   require 0 <= start <= next <= windows.size
   require are_spent(windows[..start], was_used, turns, at, now.outcomes, now.policy)
   require every place, window in windows {
-    (place < next) == window.opens_before(now.outcomes[now.index], now.policy.counts_same_time)
+    (place < next)
+      == window.opens_before(now.outcomes[now.outcome_index], now.policy.counts_same_time)
   }
 
   require in_reach
     == windows[start..next]
-      .filter(window => window.reaches(now.outcomes[now.index]))
+      .filter(window => window.reaches(now.outcomes[now.outcome_index]))
       .map(window => window.index)
 
   claim now.wants_just(in_reach, was_used)
@@ -101,13 +102,13 @@ proof fn passed_windows_stay_spent(
   at: Int,
 ) {
   require are_windows(windows, now.events, now.policy) and are_turns(turns, now.outcomes)
-  require turns.get(at) == now.index and 0 <= start <= next <= windows.size
+  require turns.get(at) == now.outcome_index and 0 <= start <= next <= windows.size
   require are_spent(windows[..start], was_used, turns, at, now.outcomes, now.policy)
   require is_used.size == was_used.size == now.events.size
   require every index, is_marked in is_used { is_marked == (was_used[index] or now.wants(index)) }
   require every place in start..next {
-    now.outcomes[now.index].answers is none
-      and windows[place].opens_before(now.outcomes[now.index], now.policy.counts_same_time)
+    now.outcomes[now.outcome_index].answers is none
+      and windows[place].opens_before(now.outcomes[now.outcome_index], now.policy.counts_same_time)
   }
 
   claim are_spent(windows[..next], is_used, turns, at + 1, now.outcomes, now.policy)
@@ -123,7 +124,7 @@ proof fn unused_events_give_the_trail(
   at: Int,
 ) {
   require now.policy.uses_up_events and are_all_turns(turns, now.outcomes)
-  require turns.get(at) == now.index
+  require turns.get(at) == now.outcome_index
     and are_used(was_used, now.events, now.outcomes, now.policy, turns, at)
   require now.wants_just(wanted, was_used) and found == wanted.filter(index => not was_used[index])
   require every index in trail { found.has(index) }
@@ -132,7 +133,7 @@ proof fn unused_events_give_the_trail(
       and repeats.drops_just_repeats(trail, found, now.events, now.policy.repeats)
   }
 
-  claim now.policy.gives_trail(trail, now.events, now.outcomes, now.index)
+  claim now.policy.gives_trail(trail, now.events, now.outcomes, now.outcome_index)
   claim is_oldest_first(trail, now.events)
 
   prove is_oldest_first(found, now.events)
@@ -142,7 +143,7 @@ proof fn unused_events_give_the_trail(
     if now.wants(index) { now.has(index) == not was_used[index] }
   }
 
-  if now.outcomes[now.index].answers is none {
+  if now.outcomes[now.outcome_index].answers is none {
     a_cover_collapses_to_the_trail(now, found, trail)
   } else {
     prove found.size <= 1

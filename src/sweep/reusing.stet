@@ -66,13 +66,13 @@ fn find_trails_without_codes(
     }
 
     invariant if at > 0 {
-      Turn { events, outcomes, policy, index: turns[at - 1] }.is_kept_open(open)
+      Turn { events, outcomes, policy, outcome_index: turns[at - 1] }.is_kept_open(open)
     }
 
     prove turn < outcomes.size
     outcome = outcomes[turn]
     spec carried = open
-    spec now = Turn { events, outcomes, policy, index: turn }
+    spec now = Turn { events, outcomes, policy, outcome_index: turn }
     heirs = if has_heirs { find_heirs(open, by_kind, events, outcome, policy) } else { [] }
     advance(edit open, edit next, windows, outcome, policy.counts_same_time)
     merge(edit open, heirs)

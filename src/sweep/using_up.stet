@@ -25,7 +25,7 @@ fn find_trails_using_up(events: [Event], outcomes: [Outcome], policy: Policy) ->
       and are_spent(windows[..next], is_used, turns, at, outcomes, policy)
 
     (outcome, start) = (outcomes[turn], next)
-    spec (now, was_used) = (Turn { events, outcomes, policy, index: turn }, is_used)
+    spec (now, was_used) = (Turn { events, outcomes, policy, outcome_index: turn }, is_used)
     var found = if outcome.answers is some(named) {
       named_trail(named, outcome, events, policy)
     } else {
