@@ -56,6 +56,11 @@ pub type History {
   // outcome names, or if that names none, all but the repeats that the policy collapses.
   claim every turn, trail in @trails { @policy.gives_trail(trail, @events, @outcomes, turn) }
   claim every trail in @trails { records.is_oldest_first(trail, @events) }
+  // This adds nothing to the rule above, but it takes an induction to derive. It's here for proofs
+  // that no kind is left out, such as proved.stet's `no_eligible_event_is_left_out` or a caller's.
+  claim every turn, trail in @trails {
+    if @outcomes[turn].answers is none { @policy.allows_trail(trail, @events, @outcomes, turn) }
+  }
 
 // Finds each outcome's trail. The lists can be in any order, which only matters among equal times.
 pub fn link(take events: List<Event>, take outcomes: List<Outcome>, take policy: Policy) -> History
@@ -72,6 +77,12 @@ pub fn link(take events: List<Event>, take outcomes: List<Outcome>, take policy:
   policy.check(events)
   records.check_answers(outcomes, events)
   trails = sweep.find_trails(events, outcomes, policy)
+  prove every turn, trail in trails {
+    if outcomes[turn].answers is none { policy.allows_trail(trail, events, outcomes, turn) }
+  } by {
+    sweep.a_collapsed_trail_is_allowed(policy, trail, events, outcomes, turn)
+  }
+
   History { events, outcomes, policy, trails }
 }
 

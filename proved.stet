@@ -286,17 +286,27 @@ pub proof fn position_pays_the_ends_and_the_middle(history: History, weights: Po
         history.outcomes[at],
         at,
       ) returns listed {
-    prove listed[0] == weights.first * (size - 2) and listed[size - 1] == weights.last * (size - 2)
-    prove every weight in listed[1..size - 1] { weight == weights.middle }
-    prove listed[1..size - 1].sum() == weights.middle * (size - 2)
-    prove listed.sum() == whole * (size - 2)
+    scaled_weights_add_up(listed, weights, size - 2)
     (credits, value) = (splits[at].credits, history.outcomes[at].value)
+    prove is_share(credits[0].amount, value, listed[0], listed.sum())
+    prove is_share(credits[size - 1].amount, value, listed[size - 1], listed.sum())
     a_common_factor_cancels(credits[0].amount, value, weights.first, whole, size - 2)
     a_common_factor_cancels(credits[size - 1].amount, value, weights.last, whole, size - 2)
     prove every position in 1..size - 1 {
       is_share(credits[position].amount, value, weights.middle, listed.sum())
     }
   }
+}
+
+proof fn scaled_weights_add_up(listed: [Int], weights: Positions, middle_size: Int) {
+  require middle_size > 0 and listed.size == middle_size + 2
+  require listed[0] == weights.first * middle_size
+  require listed[middle_size + 1] == weights.last * middle_size
+  require every position in 1..=middle_size { listed[position] == weights.middle }
+  claim listed.sum() == (weights.first + weights.middle + weights.last) * middle_size
+
+  sum_bounds(listed[1..middle_size + 1], weight => weight, weights.middle, weights.middle)
+  prove listed[1..middle_size + 1].sum() == weights.middle * middle_size
 }
 
 proof fn a_common_factor_cancels(amount: Int, value: Int, weight: Int, whole: Int, factor: Int) {

@@ -1,6 +1,6 @@
 // The caller's choices about which events count toward an outcome.
 import ./records { Event, Outcome, are_same_kind, is_older }
-import ./repeats { Repeats, has_kind }
+import ./repeats { Repeats }
 
 pub data Policy {
   // How long an event of each kind can earn credit. One that's exactly this old still can.
@@ -99,10 +99,7 @@ pub spec fn Policy.gives_trail(
   turn: Int,
 ) -> Bool {
   outcome = outcomes.get(turn) else return false
-  named = outcome.answers
-    else return @allows_trail(trail, events, outcomes, turn)
-      and @collapses_to(trail, events, outcomes, turn)
-
+  named = outcome.answers else return @collapses_to(trail, events, outcomes, turn)
   if @is_available(named, events, outcomes, turn) {
     trail.size == 1 and trail[0] == named
   } else {
@@ -110,9 +107,9 @@ pub spec fn Policy.gives_trail(
   }
 }
 
-// The trail has only events that are available to it. It has every one of them, or if repeats are
-// collapsed, at least one of each kind.
-pub spec fn Policy.allows_trail(
+// The rule for an outcome that names no event: its trail has the events that are available to it
+// and aren't repeats, and no others.
+pub spec fn Policy.collapses_to(
   self,
   trail: [Size],
   events: [Event],
@@ -122,30 +119,11 @@ pub spec fn Policy.allows_trail(
   (every index in trail {
     index < events.size and @is_available(index, events, outcomes, turn)
   })
-    and every index, event in events {
+    and every index in 0..events.size {
       if @is_available(index, events, outcomes, turn) {
-        if @repeats is :keep_all {
-          any kept in trail { kept == index }
-        } else {
-          has_kind(trail, event.kind, events)
-        }
+        (any kept in trail { kept == index }) != @is_repeat(index, events, outcomes, turn)
       }
     }
-}
-
-// Of the events that are available to it, the trail leaves out the repeats and no others.
-pub spec fn Policy.collapses_to(
-  self,
-  trail: [Size],
-  events: [Event],
-  outcomes: [Outcome],
-  turn: Int,
-) -> Bool {
-  every index in 0..events.size {
-    if @is_available(index, events, outcomes, turn) {
-      (any kept in trail { kept == index }) != @is_repeat(index, events, outcomes, turn)
-    }
-  }
 }
 
 // Another available event of the same kind is preferred to this one.
@@ -183,4 +161,31 @@ pub spec fn Policy.are_neighbors(
       and is_older(events, a, between)
       and is_older(events, between, b)
   }
+}
+
+// This isn't a rule, but a weaker statement that follows from `collapses_to`: the trail has only
+// available events, and has all of them, or if repeats are collapsed, at least one of each kind.
+pub spec fn Policy.allows_trail(
+  self,
+  trail: [Size],
+  events: [Event],
+  outcomes: [Outcome],
+  turn: Int,
+) -> Bool {
+  (every index in trail {
+    index < events.size and @is_available(index, events, outcomes, turn)
+  })
+    and every index, event in events {
+      if @is_available(index, events, outcomes, turn) {
+        if @repeats is :keep_all {
+          any kept in trail { kept == index }
+        } else {
+          has_kind(trail, event.kind, events)
+        }
+      }
+    }
+}
+
+spec fn has_kind(trail: [Size], kind: Str, events: [Event]) -> Bool {
+  any index in trail { events.get(index) is some(event) and event.kind == kind }
 }

@@ -9,7 +9,6 @@ internal fn Repeats.keeps_first(self) -> Bool { self is :first_of_run | :first_o
 pub fn collapse(trail: [Size], events: [Event], repeats: Repeats) -> List<Size> {
   proved require every index in trail { index < events.size }
   claim every index in result { trail.has(index) }
-  claim keeps_every_kind(result, trail, events)
   claim if repeats is :keep_all { result == trail }
   claim if is_oldest_first(trail, events) {
     is_oldest_first(result, events) and drops_just_repeats(result, trail, events, repeats)
@@ -27,7 +26,6 @@ pub fn collapse(trail: [Size], events: [Event], repeats: Repeats) -> List<Size> 
 fn first_of_each_run(trail: [Size], events: [Event]) -> List<Size> {
   proved require every index in trail { index < events.size }
   claim every index in result { trail.has(index) }
-  claim keeps_every_kind(result, trail, events)
   claim keeps_order(result, trail, events)
   claim if has_no_event_twice(trail) { drops_just_repeats(result, trail, events, :first_of_run) }
 
@@ -42,28 +40,27 @@ fn first_of_each_run(trail: [Size], events: [Event]) -> List<Size> {
 fn first_of_each_kind(trail: [Size], events: [Event]) -> List<Size> {
   proved require every index in trail { index < events.size }
   claim every index in result { trail.has(index) }
-  claim keeps_every_kind(result, trail, events)
   claim keeps_order(result, trail, events)
   claim if has_no_event_twice(trail) { drops_just_repeats(result, trail, events, :first_of_kind) }
 
   var kept = List<Size>(), seen = Set<Text>()
-  for index in trail {
+  for at, index in trail {
+    invariant every kind: Text {
+      seen.has(kind) == any done in 0..at { events[trail[done]].kind == kind }
+    }
+
+    invariant if has_no_event_twice(trail) {
+      every place, listed in trail {
+        kept.has(listed) == (place < at and not is_repeat_at(place, trail, events, :first_of_kind))
+      }
+    }
+
     if seen.has(events[index].kind) { continue }
     seen.add(events[index].kind)
     kept.push(index)
   }
 
   kept
-}
-
-pub spec fn keeps_every_kind(kept: [Size], trail: [Size], events: [Event]) -> Bool {
-  every index in trail {
-    if events.get(index) is some(event) { has_kind(kept, event.kind, events) }
-  }
-}
-
-pub spec fn has_kind(trail: [Size], kind: Str, events: [Event]) -> Bool {
-  any index in trail { events.get(index) is some(event) and event.kind == kind }
 }
 
 pub spec fn drops_just_repeats(

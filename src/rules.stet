@@ -127,10 +127,6 @@ pub fn weigh(
   proved require is_oldest_first(trail, events) and every index in trail { index < events.size }
   claim if succeeds { gives(rule, result, trail, events) }
 
-  claim if succeeds {
-    result.size == trail.size and every weight in result { weight >= 0 }
-  }
-
   claim if succeeds and rule is :custom(weight_of) {
     every position, weight in result {
       weight == weight_of(Step {

@@ -146,15 +146,27 @@ proof fn a_cover_collapses_to_the_trail(turn: Turn, found: [Size], trail: [Size]
   require turn.is_covered_by(found) and every index in trail { found.has(index) }
   require repeats.drops_just_repeats(trail, found, turn.events, turn.policy.repeats)
   claim turn.policy.collapses_to(trail, turn.events, turn.outcomes, turn.outcome_index)
-  claim turn.policy.allows_trail(trail, turn.events, turn.outcomes, turn.outcome_index)
 
   prove every at in 0..found.size {
     repeats.is_repeat_at(at, found, turn.events, turn.policy.repeats) == turn.is_repeat(found[at])
   } by {
     places_agree_with_times(turn, found, at)
   }
+}
 
-  prove every index in 0..turn.events.size {
+// Collapsing repeats loses no kind, since each repeat has a stand-in of its own kind.
+pub proof fn a_collapsed_trail_is_allowed(
+  policy: Policy,
+  trail: [Size],
+  events: [Event],
+  outcomes: [Outcome],
+  outcome_index: Int,
+) {
+  require policy.collapses_to(trail, events, outcomes, outcome_index)
+  claim policy.allows_trail(trail, events, outcomes, outcome_index)
+
+  turn = Turn { events, outcomes, policy, outcome_index }
+  prove every index in 0..events.size {
     if turn.has(index) { turn.has_stand_in(index) }
   } by {
     an_event_has_a_stand_in(turn, index)
