@@ -138,7 +138,7 @@ pub fn History.totals(self, rule: Rule) -> Totals fails RuleError | TooLarge {
   claim if succeeds { result.total() == @outcomes.sum(outcome => outcome.value) }
 
   // Each of the policy's kinds has a total, which is what its events earned.
-  claim if succeeds and @credit(rule) returns divided { result.sum_up(divided, @events) }
+  claim if succeeds and @credit(rule) returns divided { result.sums_up(divided, @events) }
   claim if succeeds { result.by_kind.keys() == @policy.lookbacks.keys() }
 
   // It only refuses what `credit` does, and a total that doesn't fit.

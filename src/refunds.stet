@@ -132,6 +132,56 @@ spec fn is_share(part: Int, amount: Int, held: Int, whole: Int) -> Bool {
   0 <= part <= held and -whole < part * whole - amount * held < whole
 }
 
+// What the part at position `at` gives back over all of the outcome's refunds.
+pub spec fn given_back(refunds: [Refund], taken: [Split], outcome: Int, at: Int) -> Int {
+  range_list(0, refunds.size).sum(index => part_of(index, refunds, taken, outcome, at))
+}
+
+// What the refunds that apply before this one have returned of its outcome.
+spec fn refunded_before(index: Int, refunds: [Refund]) -> Int {
+  refund = refunds.get(index) else return 0
+  range_list(0, refunds.size).sum(other => {
+    if applies_before(refunds, other, index) {
+      amount_of(other, refunds, refund.outcome)
+    } else {
+      0
+    }
+  })
+}
+
+// What the part at position `at` has given back for those earlier refunds.
+spec fn given_back_before(index: Int, refunds: [Refund], taken: [Split], at: Int) -> Int {
+  refund = refunds.get(index) else return 0
+  range_list(0, refunds.size).sum(other => {
+    if applies_before(refunds, other, index) {
+      part_of(other, refunds, taken, refund.outcome, at)
+    } else {
+      0
+    }
+  })
+}
+
+// The refund's amount, or 0 if it's of another outcome.
+spec fn amount_of(index: Int, refunds: [Refund], outcome: Int) -> Int {
+  if refunds.get(index) is some(refund) and refund.outcome == outcome { refund.amount } else { 0 }
+}
+
+// What the refund takes from the part at position `at`, or 0 if it's of another outcome.
+pub spec fn part_of(index: Int, refunds: [Refund], taken: [Split], outcome: Int, at: Int) -> Int {
+  if refunds.get(index) is some(refund)
+      and refund.outcome == outcome
+      and taken.get(index) is some(split) {
+    split.part(at)
+  } else {
+    0
+  }
+}
+
+spec fn have_same_events(a: Split, b: Split) -> Bool {
+  a.credits.size == b.credits.size
+    and every at, credit in a.credits { credit.event == b.credits[at].event }
+}
+
 // Returns what each refund takes back. `held` starts as the outcomes' credits.
 pub fn take_back(refunds: [Refund], take held: List<Split>) -> List<Split> {
   proved require are_covered(refunds, held)

@@ -1,7 +1,11 @@
 // What each kind of event earned and gave back in a period.
+part proofs/statements
+
 import ./records { Event }
 import ./splits { Split }
-import ./totals { TooLarge, Totals, all_fit, are_distinct, are_listed, fits }
+import ./totals {
+  TooLarge, Totals, all_fit, are_distinct, are_listed, credited_in, fits, unattributed_in,
+}
 
 // A period includes its start and excludes its end. One that's left out is open.
 pub data Period { start: Moment? = none, end: Moment? = none }
@@ -55,12 +59,6 @@ pub spec fn figures_fit(earned: [Split], taken: [Split], events: [Event], kinds:
     }
 }
 
-pub spec fn unattributed_in(splits: [Split]) -> Int { splits.sum(split => split.unattributed) }
-
-pub spec fn credited_in(splits: [Split], kind: Str, events: [Event]) -> Int {
-  splits.sum(split => totals.earned(kind, split.credits, events))
-}
-
 pub fn Period.check(self) fails PeriodError {
   claim succeeds == @is_valid()
 
@@ -83,7 +81,7 @@ pub fn Period.add_up(
 ) -> Totals fails TooLarge {
   proved require times.size == splits.size and are_distinct(kinds)
   proved require every split in splits { are_listed(split.credits, events, kinds) }
-  claim if succeeds { result.sum_up(@counted(splits, times), events) }
+  claim if succeeds { result.sums_up(@counted(splits, times), events) }
   claim if succeeds { result.by_kind.keys() == kinds }
   claim succeeds == all_fit(@counted(splits, times), events, kinds)
 
@@ -134,30 +132,4 @@ pub fn nets(statement: Statement) -> Totals {
   var by_kind = Map<Text, Int>()
   for kind, row in statement.by_kind { by_kind[kind] = row.net }
   Totals { by_kind, unattributed: statement.unattributed.net }
-}
-
-// If a period is cut in two, each of its splits counts in just one of the pieces.
-pub proof fn each_counts_once(
-  start: Moment?,
-  cut: Moment,
-  end: Moment?,
-  splits: [Split],
-  times: [Moment],
-  events: [Event],
-) {
-  spec first = Period { start, end: cut }.counted(splits, times)
-  spec second = Period { start: cut, end }.counted(splits, times)
-  spec both = Period { start, end }.counted(splits, times)
-
-  require Period { start, end: cut }.is_valid() and Period { start: cut, end }.is_valid()
-
-  claim unattributed_in(first) + unattributed_in(second) == unattributed_in(both)
-  claim every kind: Text {
-    credited_in(first, kind, events) + credited_in(second, kind, events)
-      == credited_in(both, kind, events)
-  }
-
-  if splits.size > 0 {
-    each_counts_once(start, cut, end, splits[..splits.size - 1], times, events)
-  }
 }

@@ -13,17 +13,27 @@ TooLarge is Shown {
 }
 
 // Every total is exactly what that kind's events earned, or what was left unattributed.
+pub spec fn Totals.sums_up(self, splits: [Split], events: [Event]) -> Bool {
+  @unattributed == unattributed_in(splits)
+    and every kind, total in @by_kind { total == credited_in(splits, kind, events) }
+}
+
+// The former name of `sums_up`. Nothing here uses it, but a caller's claims may.
 pub spec fn Totals.sum_up(self, splits: [Split], events: [Event]) -> Bool {
-  @unattributed == splits.sum(split => split.unattributed) and every kind, total in @by_kind {
-    total == splits.sum(split => earned(kind, split.credits, events))
-  }
+  @sums_up(splits, events)
 }
 
 pub spec fn Totals.total(self) -> Int {
   @by_kind.entry_list().sum(entry => entry.value) + @unattributed
 }
 
-pub spec fn earned(kind: Str, credits: [Credit], events: [Event]) -> Int {
+pub spec fn unattributed_in(splits: [Split]) -> Int { splits.sum(split => split.unattributed) }
+
+pub spec fn credited_in(splits: [Split], kind: Str, events: [Event]) -> Int {
+  splits.sum(split => earned(kind, split.credits, events))
+}
+
+spec fn earned(kind: Str, credits: [Credit], events: [Event]) -> Int {
   credits.sum(credit => if events.get(credit.event) is some(event) and event.kind == kind {
     credit.amount
   } else {
@@ -33,9 +43,7 @@ pub spec fn earned(kind: Str, credits: [Credit], events: [Event]) -> Int {
 
 // Each kind's total fits in an Int, and so does the unattributed one.
 pub spec fn all_fit(splits: [Split], events: [Event], kinds: [Text]) -> Bool {
-  fits(splits.sum(split => split.unattributed)) and every kind in kinds {
-    fits(splits.sum(split => earned(kind, split.credits, events)))
-  }
+  fits(unattributed_in(splits)) and every kind in kinds { fits(credited_in(splits, kind, events)) }
 }
 
 pub spec fn fits(total: Int) -> Bool { Int.min_value() <= total <= Int.max_value() }
@@ -56,7 +64,7 @@ pub spec fn are_listed(credits: [Credit], events: [Event], kinds: [Text]) -> Boo
 pub fn add_up(splits: [Split], events: [Event], kinds: [Text]) -> Totals fails TooLarge {
   proved require are_distinct(kinds)
   proved require every split in splits { are_listed(split.credits, events, kinds) }
-  claim if succeeds { result.sum_up(splits, events) }
+  claim if succeeds { result.sums_up(splits, events) }
   claim if succeeds { result.total() == splits.sum(split => split.total()) }
   claim if succeeds { result.by_kind.keys() == kinds }
   claim succeeds == all_fit(splits, events, kinds)
@@ -71,13 +79,11 @@ pub fn add_up(splits: [Split], events: [Event], kinds: [Text]) -> Totals fails T
 
   for at, split in splits {
     invariant sums.keys() == kinds
-    invariant unattributed == splits[..at].sum(done => done.unattributed)
+    invariant unattributed == unattributed_in(splits[..at])
     invariant sums.entry_list().sum(entry => entry.value) + unattributed
       == splits[..at].sum(done => done.total())
     invariant every kind: Text {
-      if sums.get(kind) is some(sum) {
-        sum == splits[..at].sum(done => earned(kind, done.credits, events))
-      }
+      if sums.get(kind) is some(sum) { sum == credited_in(splits[..at], kind, events) }
     }
 
     unattributed += split.unattributed
@@ -87,8 +93,7 @@ pub fn add_up(splits: [Split], events: [Event], kinds: [Text]) -> Totals fails T
   var by_kind = Map<Text, Int>()
   entries = sums.entry_list()
   prove entries.size == kinds.size and every at, kind in kinds {
-    entries[at].key == kind
-      and entries[at].value == splits.sum(split => earned(kind, split.credits, events))
+    entries[at].key == kind and entries[at].value == credited_in(splits, kind, events)
   }
 
   for at, entry in entries {

@@ -13,20 +13,6 @@ spec fn are_turns(turns: [Size], refunds: [Refund]) -> Bool {
     }
 }
 
-spec fn amount_of(index: Int, refunds: [Refund], outcome: Int) -> Int {
-  if refunds.get(index) is some(refund) and refund.outcome == outcome { refund.amount } else { 0 }
-}
-
-pub spec fn part_of(index: Int, refunds: [Refund], taken: [Split], outcome: Int, at: Int) -> Int {
-  if refunds.get(index) is some(refund)
-      and refund.outcome == outcome
-      and taken.get(index) is some(split) {
-    split.part(at)
-  } else {
-    0
-  }
-}
-
 spec fn refunded_by(done: [Size], refunds: [Refund], outcome: Int) -> Int {
   done.sum(index => amount_of(index, refunds, outcome))
 }
@@ -39,37 +25,6 @@ spec fn given_back_by(
   at: Int,
 ) -> Int {
   done.sum(index => part_of(index, refunds, taken, outcome, at))
-}
-
-pub spec fn given_back(refunds: [Refund], taken: [Split], outcome: Int, at: Int) -> Int {
-  range_list(0, refunds.size).sum(index => part_of(index, refunds, taken, outcome, at))
-}
-
-spec fn refunded_before(index: Int, refunds: [Refund]) -> Int {
-  refund = refunds.get(index) else return 0
-  range_list(0, refunds.size).sum(other => {
-    if applies_before(refunds, other, index) {
-      amount_of(other, refunds, refund.outcome)
-    } else {
-      0
-    }
-  })
-}
-
-spec fn given_back_before(index: Int, refunds: [Refund], taken: [Split], at: Int) -> Int {
-  refund = refunds.get(index) else return 0
-  range_list(0, refunds.size).sum(other => {
-    if applies_before(refunds, other, index) {
-      part_of(other, refunds, taken, refund.outcome, at)
-    } else {
-      0
-    }
-  })
-}
-
-spec fn have_same_events(a: Split, b: Split) -> Bool {
-  a.credits.size == b.credits.size
-    and every at, credit in a.credits { credit.event == b.credits[at].event }
 }
 
 spec fn is_deduction(before: Split, amount: Int, taken: Split, after: Split) -> Bool {
