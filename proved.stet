@@ -1,5 +1,8 @@
 // The package's promises, stated of the credits that a caller gets. Their claims use none of its
 // own definitions, so that a mistake in one of those can't hide here too.
+//
+// The sections follow README.md's list of what's proved. The rest of that list, such as totals,
+// comparisons and refusals, is claimed on the calls in attribution.stet.
 import ./attribution {
   History, Outcome, Period, Positions, Refund, Rule, Split, StatementRow, Step,
 }
@@ -8,11 +11,30 @@ import ./src/refunds as refunding
 import ./src/rules
 import ./src/statements
 
-pub proof fn credits_add_up_to_the_value(history: History, rule: Rule) {
-  claim if history.credit(rule) returns splits {
-    splits.size == history.outcomes.size and every at, outcome in history.outcomes {
-      splits[at].credits.sum(credit => credit.amount) + splits[at].unattributed == outcome.value
-    }
+// ---- Trails ----
+
+spec fn may_earn(history: History, index: Size, at: Size) -> Bool {
+  history.events.get(index) is some(event)
+    and history.outcomes.get(at) is some(outcome)
+    and event.subject == outcome.subject
+    and (event.time < outcome.time
+      or (event.time == outcome.time and history.policy.counts_same_time))
+    and history.policy.lookbacks.get(event.kind) is some(lookback)
+    and outcome.time - event.time <= lookback
+}
+
+spec fn comes_before(history: History, other: Size, at: Size) -> Bool {
+  history.outcomes.get(other) is some(rival)
+    and history.outcomes.get(at) is some(outcome)
+    and (rival.time < outcome.time or (rival.time == outcome.time and other < at))
+}
+
+// An outcome that names an event uses up no other.
+spec fn is_used_up(history: History, index: Size, at: Size) -> Bool {
+  history.policy.uses_up_events and any other, rival in history.outcomes {
+    comes_before(history, other, at)
+      and may_earn(history, index, other)
+      and (rival.answers is none or rival.answers == index)
   }
 }
 
@@ -42,31 +64,6 @@ pub proof fn a_used_event_earns_nothing_further(history: History, rule: Rule, a:
   }
 }
 
-spec fn may_earn(history: History, index: Size, at: Size) -> Bool {
-  history.events.get(index) is some(event)
-    and history.outcomes.get(at) is some(outcome)
-    and event.subject == outcome.subject
-    and (event.time < outcome.time
-      or (event.time == outcome.time and history.policy.counts_same_time))
-    and history.policy.lookbacks.get(event.kind) is some(lookback)
-    and outcome.time - event.time <= lookback
-}
-
-spec fn comes_before(history: History, other: Size, at: Size) -> Bool {
-  history.outcomes.get(other) is some(rival)
-    and history.outcomes.get(at) is some(outcome)
-    and (rival.time < outcome.time or (rival.time == outcome.time and other < at))
-}
-
-// An outcome that names an event uses up no other.
-spec fn is_used_up(history: History, index: Size, at: Size) -> Bool {
-  history.policy.uses_up_events and any other, rival in history.outcomes {
-    comes_before(history, other, at)
-      and may_earn(history, index, other)
-      and (rival.answers is none or rival.answers == index)
-  }
-}
-
 // No later outcome credits an event that was used up, even if it was collapsed and earned nothing.
 pub proof fn no_credit_is_for_a_used_event(history: History, rule: Rule, at: Size) {
   require at < history.outcomes.size
@@ -90,6 +87,27 @@ pub proof fn no_eligible_event_is_left_out(history: History, rule: Rule, at: Siz
     }
   }
 }
+
+// Credits are listed from the oldest event to the newest, and ties are in the caller's order.
+pub proof fn credits_are_oldest_first(history: History, rule: Rule, at: Size, a: Size, b: Size) {
+  require at < history.outcomes.size
+
+  claim if history.credit(rule) returns splits and a < b < splits[at].credits.size {
+    (older, newer) = (splits[at].credits[a].event, splits[at].credits[b].event)
+    history.events[older].time < history.events[newer].time
+      or (history.events[older].time == history.events[newer].time and older < newer)
+  }
+}
+
+pub proof fn no_event_takes_two_shares(history: History, rule: Rule, at: Size, a: Size, b: Size) {
+  require at < history.outcomes.size
+
+  claim if history.credit(rule) returns splits and a < b < splits[at].credits.size {
+    splits[at].credits[a].event != splits[at].credits[b].event
+  }
+}
+
+// ---- Reply codes ----
 
 // An outcome that names an event gives no credit to any other.
 pub proof fn only_the_named_event_earns(history: History, rule: Rule, at: Size) {
@@ -163,25 +181,29 @@ pub proof fn an_answered_event_is_not_lost(history: History, at: Size, named: Si
   }
 }
 
-// The histories are the same, apart from what their outcomes name. If events are used up, the
-// subject's outcomes before the one at `turn` name the same events too.
-spec fn differ_only_in_answers(a: History, b: History, turn: Size) -> Bool {
+spec fn differ_only_in_answers(a: History, b: History) -> Bool {
   a.events == b.events
     and identical(a.policy, b.policy)
     and a.outcomes.size == b.outcomes.size
     and every at, outcome in a.outcomes {
       outcome == Outcome { ..b.outcomes[at], answers: outcome.answers }
-        and if a.policy.uses_up_events
-            and comes_before(a, at, turn)
-            and outcome.subject == a.outcomes[turn].subject {
-              outcome.answers == b.outcomes[at].answers
-            }
     }
 }
 
-// An outcome that names no event has the same trail, whatever those other outcomes name.
-pub proof fn other_answers_change_no_trail(a: History, b: History, at: Size) {
-  require differ_only_in_answers(a, b, at) and at < a.outcomes.size
+// The subject's outcomes before the one at `at` name the same events in both histories.
+spec fn earlier_answers_agree(a: History, b: History, at: Size) -> Bool {
+  every other, rival in a.outcomes {
+    if comes_before(a, other, at) and rival.subject == a.outcomes[at].subject {
+      b.outcomes.get(other) is some(twin) and rival.answers == twin.answers
+    }
+  }
+}
+
+// An outcome that names no event has the same trail, whatever the others name. The exception is its
+// subject's earlier outcomes, and only where events are used up.
+pub proof fn only_earlier_answers_can_change_a_trail(a: History, b: History, at: Size) {
+  require differ_only_in_answers(a, b) and at < a.outcomes.size
+  require if a.policy.uses_up_events { earlier_answers_agree(a, b, at) }
   require a.outcomes[at].answers is none and b.outcomes[at].answers is none
   claim a.trails[at] == b.trails[at]
 
@@ -198,30 +220,37 @@ pub proof fn other_answers_change_no_trail(a: History, b: History, at: Size) {
   same_members_sorted(a.trails[at], b.trails[at], (x, y) => records.is_older(a.events, x, y))
 }
 
-pub proof fn other_answers_change_no_credit(a: History, b: History, rule: Rule, at: Size) {
-  require differ_only_in_answers(a, b, at) and at < a.outcomes.size
+pub proof fn only_earlier_answers_can_change_a_credit(
+  a: History,
+  b: History,
+  rule: Rule,
+  at: Size,
+) {
+  require differ_only_in_answers(a, b) and at < a.outcomes.size
+  require if a.policy.uses_up_events { earlier_answers_agree(a, b, at) }
   require a.outcomes[at].answers is none and b.outcomes[at].answers is none
   claim if a.credit(rule) returns ours and b.credit(rule) returns theirs { ours[at] == theirs[at] }
 
-  other_answers_change_no_trail(a, b, at)
+  only_earlier_answers_can_change_a_trail(a, b, at)
 }
 
-// Credits are listed from the oldest event to the newest, and ties are in the caller's order.
-pub proof fn credits_are_oldest_first(history: History, rule: Rule, at: Size, a: Size, b: Size) {
-  require at < history.outcomes.size
+// ---- Credits ----
 
-  claim if history.credit(rule) returns splits and a < b < splits[at].credits.size {
-    (older, newer) = (splits[at].credits[a].event, splits[at].credits[b].event)
-    history.events[older].time < history.events[newer].time
-      or (history.events[older].time == history.events[newer].time and older < newer)
+pub proof fn credits_add_up_to_the_value(history: History, rule: Rule) {
+  claim if history.credit(rule) returns splits {
+    splits.size == history.outcomes.size and every at, outcome in history.outcomes {
+      splits[at].credits.sum(credit => credit.amount) + splits[at].unattributed == outcome.value
+    }
   }
 }
 
-pub proof fn no_event_takes_two_shares(history: History, rule: Rule, at: Size, a: Size, b: Size) {
+// No event is charged for a gift or paid for a negative outcome, and none gets more than there is.
+pub proof fn a_credit_is_between_zero_and_the_value(history: History, rule: Rule, at: Size) {
   require at < history.outcomes.size
 
-  claim if history.credit(rule) returns splits and a < b < splits[at].credits.size {
-    splits[at].credits[a].event != splits[at].credits[b].event
+  claim if history.credit(rule) returns splits {
+    value = history.outcomes[at].value
+    every credit in splits[at].credits { min(value, 0) <= credit.amount <= max(value, 0) }
   }
 }
 
@@ -314,22 +343,14 @@ proof fn a_common_factor_cancels(amount: Int, value: Int, weight: Int, whole: In
   claim is_share(amount, value, weight, whole)
 }
 
-// No event is charged for a gift or paid for a negative outcome, and none gets more than there is.
-pub proof fn a_credit_is_between_zero_and_the_value(history: History, rule: Rule, at: Size) {
-  require at < history.outcomes.size
-
-  claim if history.credit(rule) returns splits {
-    value = history.outcomes[at].value
-    every credit in splits[at].credits { min(value, 0) <= credit.amount <= max(value, 0) }
-  }
-}
-
 // However old a trail is, its events share the whole value.
 pub proof fn recency_leaves_nothing_unattributed(history: History, half_life: Duration, at: Size) {
   require at < history.outcomes.size and history.trails[at].size > 0
 
   claim if history.credit(:recency(half_life)) returns splits { splits[at].unattributed == 0 }
 }
+
+// ---- Refunds ----
 
 // A refund lists the events in its outcome's trail, and its parts add up exactly to its amount.
 pub proof fn a_refund_adds_up(history: History, rule: Rule, refunds: [Refund], index: Size) {
@@ -403,6 +424,8 @@ pub proof fn a_refund_is_unattributed_as_its_outcome_was(
   }
 }
 
+// ---- Statements ----
+
 spec fn add_up_to(first: StatementRow, second: StatementRow, both: StatementRow) -> Bool {
   first.earned + second.earned == both.earned
     and first.taken_back + second.taken_back == both.taken_back
@@ -448,6 +471,8 @@ pub proof fn adjoining_statements_add_up(
     )
   }
 }
+
+// ---- A caller's own rule ----
 
 // A caller's release proves claims again, with that caller's own rules. This has them proved for
 // one that may panic, as README.md's example does if a score is missing.
