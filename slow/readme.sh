@@ -1,7 +1,7 @@
 #!/bin/sh
 # Releases README.md's examples in a program of their own. A caller's release proves this package's
 # preconditions again, without its saved proofs, so it can fail where `stet prove` here passes.
-# It takes over a minute, so the gate leaves it out. Run it from the project's top.
+# It can take over a minute, so the gate leaves it out. Run it from the project's top.
 set -eu
 package=$PWD
 scratch=$(mktemp -d)
@@ -13,8 +13,22 @@ cd caller
 rm -f src/*.tests
 stet add "$package" local/attribution
 
-# The first example is a whole program. The others are a custom rule, a reply code and a refund for
-# it to use.
+# Prints README.md's first block in the given language.
+first_block() {
+  awk -v fence="\`\`\`$1" '
+    is_inside && /^```/ { exit }
+    is_inside { print }
+    $0 == fence { is_inside = 1 }
+  ' "$package/README.md"
+}
+
+# The first example is a whole program, which has to run as it's shown.
+first_block stet > src/main.stet
+first_block text > shown
+stet run > printed
+diff shown printed
+
+# The others are a custom rule, a reply code and a refund for it to use.
 awk '
   /^```/ { is_code = ($0 == "```stet"); print ""; next }
   is_code && /^  for credit in/ {
@@ -28,5 +42,5 @@ stet check --fix
 stet release
 
 out/main > printed
-printf '%s\n' 5000 '[1]' 7000 'letter 100' 'letter 200' 'call 400' '0 400 -400' '[0, -700]' \
-  'letter 1000' 'letter 2000' 'call 4000' 4667 '[0, 7000]' | diff - printed
+printf '%s\n' 5000 '[1]' 7000 'letter 100' 'letter 200' 'call 400' '0 400 -400' '[0, -700]' |
+  cat - shown | diff - printed
