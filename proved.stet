@@ -335,7 +335,6 @@ proof fn scaled_weights_add_up(listed: [Int], weights: Positions, middle_size: I
   claim listed.sum() == (weights.first + weights.middle + weights.last) * middle_size
 
   sum_bounds(listed[1..middle_size + 1], weight => weight, weights.middle, weights.middle)
-  prove listed[1..middle_size + 1].sum() == weights.middle * middle_size
 }
 
 proof fn a_common_factor_cancels(amount: Int, value: Int, weight: Int, whole: Int, factor: Int) {

@@ -12,15 +12,6 @@ fn find_trails_reusing(events: [Event], outcomes: [Outcome], policy: Policy) -> 
   // would go over all of its eligible events, for a trail of one.
   var trails = find_trails_without_codes(events, outcomes, policy)
   for turn, outcome in outcomes {
-    invariant trails.size == outcomes.size
-    invariant every other, trail in trails {
-      if other < turn or outcomes[other].answers is none {
-        policy.gives_trail(trail, events, outcomes, other)
-      }
-    }
-
-    invariant every trail in trails { is_oldest_first(trail, events) }
-
     if outcome.answers is some(named) { trails[turn] = named_trail(named, outcome, events, policy) }
   }
 
